@@ -1,0 +1,20 @@
+// Helpers that several files' tests share.
+import ./trials { Fault, FileNumber, Trial, all_faults, max_faults }
+
+pub fn numbered(number: Int) -> Trial { trials.from_number(number) else panic("no such trial") }
+
+// Makes a trial from generated faults, which may be too many, repeated or out of order.
+pub fn trial_of(file: FileNumber, faults: [Fault]) -> Trial {
+  Trial { file, faults: all_faults.filter(fault => faults.first_items(max_faults).has(fault)) }
+}
+
+// Every sequence of faults that a trial can have.
+pub fn all_sequences() -> List<List<Fault>> {
+  var sequences: List<List<Fault>> = [[]]
+  for fault in all_faults {
+    longer = sequences.filter(faults => faults.size < max_faults).map(faults => faults + [fault])
+    sequences.append(longer)
+  }
+
+  sequences
+}
