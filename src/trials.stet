@@ -7,6 +7,8 @@
 // The order of the cases here and in Kind gives trial numbers their digits, so it can't change.
 pub type Stage = opening | first | middle | resume | last
 
+pub fn Stage.is_file_line(self) -> Bool { self is :opening | :resume }
+
 // `repeat` comes last because it's the only fault that gets a piece through to the client, after
 // which no other fault could strike that piece.
 pub type Kind = cut | damage | replace | repeat

@@ -1,0 +1,124 @@
+// How far a trial's download has got, and what the next reply holds.
+//
+// A reply stops at its first fault, so that a client which reacts to one can't miss the next. What
+// a client asks for only decides where a reply starts. Where it stops, and with what fault, depends
+// on nothing but the trial and the number of replies before it.
+import server/store
+import ./attachments { Attachment }
+import ./trials { Fault, Stage, Trial }
+
+// What a client says that it has: the first `pieces` pieces of that version.
+pub data Held { version: Size, pieces: Size }
+
+// A reply has the FILE line and the pieces `start..stop`, and then suffers its fault. One whose
+// fault strikes the FILE line has no pieces.
+pub data Reply { attachment: Attachment, start: Int, stop: Int, fault: Fault? }
+
+pub type Download {
+  pub readonly trial: Trial,
+  pub readonly faults_sent: Size = 0,
+  pub readonly intact: Size = 0,           // how many of this version's pieces have gone out whole
+  pub readonly replaced: List<Size> = [],  // the same for each earlier version
+}
+  claim @faults_sent <= @trial.faults.size
+  claim @intact <= Attachment(@trial.file, @replaced.size + 1).pieces
+
+  // The download never gets past a fault without suffering it.
+  claim if @trial.faults.get(@faults_sent) is some(next) {
+    @intact <= pieces_before(next.stage, Attachment(@trial.file, @replaced.size + 1))
+  }
+
+pub Download is store.Row
+
+pub fn Download.new(trial: Trial) -> Download { Download { trial } }
+
+pub fn Download.version(self) -> Int { @replaced.size + 1 }
+
+pub fn Download.attachment(self) -> Attachment { Attachment(@trial.file, @version()) }
+
+pub fn Download.is_complete(self) -> Bool {
+  // Nobody gets the whole file without being sent every fault.
+  claim if result { @faults_sent == @trial.faults.size }
+
+  @intact == @attachment().pieces
+}
+
+// How many pieces of a version have gone out whole, or none if there's been no such version.
+pub fn Download.intact_in(self, version: Size) -> Size? {
+  if version == @version() { @intact } else { @replaced.get(version - 1) }
+}
+
+// Whether the client could have what it says. This goes by all that was sent, since the server
+// can't know what arrived.
+pub fn Download.could_hold(self, held: Held) -> Bool {
+  @intact_in(held.version) is some(intact) and held.pieces <= intact
+}
+
+fn pieces_before(stage: Stage, attachment: Attachment) -> Int {
+  match stage {
+    :opening | :first => 0
+    :middle => attachment.middle
+    :resume => attachment.middle + 1
+    :last => attachment.pieces - 1
+  }
+}
+
+// Where the next reply stops, and the fault that stops it.
+fn Download.next_stop(self, attachment: Attachment) -> (Int, Fault?) {
+  // Even a clean download pauses after the middle piece, so that every one has a resume stage.
+  is_past_pause = @intact > attachment.middle
+  clean_stop = if is_past_pause { attachment.pieces } else { attachment.middle + 1 }
+  fault = @trial.faults.get(@faults_sent) else return (clean_stop, none)
+  if fault.stage is :resume | :last and not is_past_pause { return (clean_stop, none) }
+
+  // A replacement comes before the last piece, so that nobody has all of an old version.
+  gets_piece_through = match fault.kind {
+    :cut | :damage => false
+    :replace => fault.stage is :first | :middle
+    :repeat => not fault.stage.is_file_line()
+  }
+
+  (pieces_before(fault.stage, attachment) + if gets_piece_through { 1 } else { 0 }, fault)
+}
+
+// Plans the next reply, and counts it as sent.
+pub fn Download.reply_to(edit self, held: Held?) -> Reply {
+  require if held is some(pieces) { @could_hold(pieces) }
+
+  // The faults come in the trial's order, and none is skipped.
+  claim @trial == old @trial
+  claim match result.fault {
+    some(fault) =>
+      @trial.faults.get(old @faults_sent) == fault and @faults_sent == old @faults_sent + 1
+    none => @faults_sent == old @faults_sent
+  }
+
+  // A client may keep what it had, and may add to that all the whole pieces of this reply.
+  claim every kept: Held {
+    if (old self).could_hold(kept) { @could_hold(kept) }
+  }
+
+  claim @intact_in(result.attachment.version) is some(intact) and result.stop <= intact
+
+  // A reply leaves no gap after what has gone out before.
+  claim 0 <= result.start <= old @intact and result.start <= result.stop <= result.attachment.pieces
+
+  attachment = @attachment()
+  (stop, fault) = @next_stop(attachment)
+  start = if fault is some(it) and it.stage.is_file_line() {
+    stop
+  } else if held is some(it) and it.version == attachment.version {
+    it.pieces
+  } else {
+    0
+  }
+
+  @intact = stop
+  if fault is not none { @faults_sent += 1 }
+  if fault?.kind == :replace {
+    @replaced.push(@intact)
+    @intact = 0
+  }
+
+  Reply { attachment, start, stop, fault }
+}
