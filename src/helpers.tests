@@ -1,4 +1,6 @@
 // Helpers that several files' tests share.
+import ./downloads { Reply }
+import ./frames
 import ./trials { Fault, FileNumber, Trial, all_faults, max_faults }
 
 pub fn numbered(number: Int) -> Trial { trials.from_number(number) else panic("no such trial") }
@@ -17,4 +19,10 @@ pub fn all_sequences() -> List<List<Fault>> {
   }
 
   sequences
+}
+
+pub fn bytes_of(reply: Reply) -> List<u8> {
+  var bytes = List<u8>()
+  _ = frames.write(reply, frame => bytes.extend(frame))
+  bytes
 }

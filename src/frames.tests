@@ -1,0 +1,65 @@
+import codec
+import sha256
+import ./clients { Client }
+import ./downloads { Download }
+import ./helpers { bytes_of, numbered }
+import ./trials { Fault, FileNumber, Trial, all_faults }
+
+// The first word or two of each frame in a trial's first reply, and what becomes of the connection.
+fn outline(number: Int) -> Text {
+  var download = Download(numbered(number)), heads = List<Text>()
+  afterward = write(download.reply_to(none), frame => {
+    heads.push(frame.cut('\n').0.utf8_lossy().words().list().first_items(2).join(" "))
+  })
+
+  "{heads.join(", ")}; {afterward.name}"
+}
+
+expect outline(819) == "FILE 1, PIECE 0, PIECE 1, PIECE 2, END; stay_open"
+expect outline(819_12) == "FILE 101, END; stay_open"
+expect outline(819_13) == "FILE 1; close"
+expect outline(819_14) == "FILE 1, FILE 1, END; stay_open"
+expect outline(819_22) == "FILE 1, PIECE 0, END; stay_open"
+expect outline(819_23) == "FILE 1, PIECE 0; close"
+expect outline(819_34) == "FILE 1, PIECE 0, PIECE 1, PIECE 2, PIECE 2, END; stay_open"
+expect outline(819_31).ends_with("; close")
+
+// The server's count of intact pieces is what requests are judged by.
+test "a careful client has exactly the pieces that the server counts as intact" {
+  (file, fault) = (each(819, 499, 407, 287, 979, 100, 102), each(all_faults))
+  var download = Download(Trial { file, faults: [fault] }), client = Client()
+  while not download.is_complete() {
+    client.receive(bytes_of(download.reply_to(none)))
+    if client.version is some(version) { expect download.intact_in(version) == client.pieces.size }
+  }
+
+  expect client.checksum() == download.attachment().checksum()
+}
+
+test "a cut frame is never whole, and a damaged one never passes its check" {
+  for file in 100..=999 {
+    var rng = random.new(file), client = Client()
+    attachment = Attachment(file, 1)
+    client.receive(file_frame(attachment).cut_short(edit rng))
+    client.receive(file_frame(attachment).damaged(edit rng))
+    expect client.version is none
+
+    client.receive(piece_frame(attachment, 0).cut_short(edit rng))
+    client.receive(piece_frame(attachment, 0).damaged(edit rng))
+    expect client.pieces.is_empty()
+  }
+}
+
+// If this fails, the trial numbers that partners have kept no longer mean the same faults.
+test "the bytes of a fault never change" {
+  var hash = sha256.Sha256.new()
+  for file in [819, 499, 407, 287, 979] {
+    for fault in all_faults {
+      var download = Download(Trial { file, faults: [fault] })
+      while not download.is_complete() { hash.add(bytes_of(download.reply_to(none))) }
+    }
+  }
+
+  expect codec.hex(hash.digest())
+    == "5947e5bf6650bf66f74afd631960bfbd8b959499491700db10227a24fb1be9cc"
+}
