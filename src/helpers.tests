@@ -1,6 +1,8 @@
 // Helpers that several files' tests share.
-import ./downloads { Reply }
+import ./clients { Client }
+import ./downloads { Held, Reply }
 import ./frames
+import ./runs { Action, Run }
 import ./trials { Fault, FileNumber, Trial, all_faults, max_faults }
 
 pub fn numbered(number: Int) -> Trial { trials.from_number(number) else panic("no such trial") }
@@ -25,4 +27,14 @@ pub fn bytes_of(reply: Reply) -> List<u8> {
   var bytes = List<u8>()
   _ = frames.write(reply, frame => bytes.extend(frame))
   bytes
+}
+
+pub fn next_action(client: Client) -> Action {
+  if client.is_done() { return :done(client.checksum()) }
+  :get(client.version.map(version => Held { version, pieces: client.pieces.size }))
+}
+
+// Has the client carry on until the run has a verdict.
+pub fn play(edit run: Run, take client: Client) {
+  while run.answer(next_action(client)) is :reply(reply) { client.receive(bytes_of(reply)) }
 }
