@@ -1,5 +1,11 @@
 // These tests run the real main on a simulated network, disk and clock.
-import server/scenarios { checkpoint, count_writes_containing, send_sigterm, write_bytes }
+import codec
+import tasks
+import server/scenarios {
+  checkpoint, close, count_writes_containing, power_loss, send_sigterm, set_disk_fault, start,
+  write_bytes,
+}
+import ./clients { Client }
 
 with scenarios
 
@@ -16,6 +22,38 @@ fn join() -> Text {
   ask("joiner", "JOIN").strip_prefix("KEY ") else panic("no key was given")
 }
 
+fn ticket_in(trial_line: Str) -> Text {
+  ["TRIAL", _, ticket] = trial_line.words().list() else panic("not a trial: {trial_line}")
+  ticket
+}
+
+fn replay(key: Str, number: Int) -> Text { ticket_in(ask("joiner", "REPLAY {key} {number}")) }
+
+// Makes the client's next request on a new connection. Returns the verdict, if that's the answer.
+fn take_step(edit client: Client, ticket: Str, connection: Str = "client") -> Text? {
+  request = if client.is_done() {
+    "DONE {ticket} {codec.hex(client.checksum())}"
+  } else if client.version is some(version) {
+    "GET {ticket} {version} {client.pieces.size}"
+  } else {
+    "GET {ticket}"
+  }
+
+  reply = write_bytes(connection, "{request}\n", 10s).bytes()
+  close(connection)
+  if reply.starts_with("PASS") or reply.starts_with("FAIL") { return reply.utf8_lossy().trim_end() }
+  if not reply.starts_with("ERR busy") { client.receive(reply) }
+  none
+}
+
+fn finish(ticket: Str, take client: Client, connection: Str = "client") -> Text {
+  for _ in 0..20 {
+    if take_step(edit client, ticket, connection) is some(verdict) { return verdict }
+  }
+
+  panic("the trial didn't end")
+}
+
 test "each campaign gets its own key, which is never written to disk" {
   with_server(() => {
     key = join()
@@ -26,7 +64,17 @@ test "each campaign gets its own key, which is never written to disk" {
 
 test "a line that isn't a request closes the connection, and the lines after it aren't run" {
   with_server(() => {
-    line = each("HELLO", "", "JOIN now", "x".repeat(300))
+    line = each(
+      "HELLO",
+      "",
+      "JOIN now",
+      "GET k",
+      "GET k.1 1",
+      "GET k.1 1 -1",
+      "DONE k.1 abcd",
+      "REPLAY k x",
+      "x".repeat(300),
+    )
     reply = write_bytes("stranger", "{line}\nJOIN\n", 1s)
     expect reply.bytes() == "ERR syntax\n"
     expect reply.is_closed()
@@ -40,5 +88,82 @@ test "a shutdown doesn't wait for an idle client" {
     send_sigterm()
     expect since.exit_codes() == [0]
     expect checkpoint().at - since.at < 1000
+  })
+}
+
+test "a careful client passes a trial with every kind of fault, and a careless one is told why not" {
+  with_server(() => {
+    key = join()
+    expect finish(replay(key, 819_11_22_33_34_42_51), Client()) == "PASS"
+    expect finish(replay(key, 819_32), Client([:trusts_checks]))
+      == "FAIL skipped_piece asked to resume version 1 at piece 3, but piece 2 hadn't been sent intact"
+    expect ask("client", "GIVEUP {replay(key, 819)}") == "FAIL gave_up the client gave up"
+  })
+}
+
+test "a cut or a replacement closes the connection, and other faults leave it open" {
+  with_server(() => {
+    (number, closes) = each((819_21, true), (819_22, false), (819_23, true), (819_24, false))
+    reply = write_bytes("client", "GET {replay(join(), number)}\n", 1s)
+    expect reply.is_closed() == closes and reply.bytes().ends_with("END\n") != closes
+  })
+}
+
+test "a trial number gives the same bytes to another campaign, and after a restart" {
+  with_server(() => {
+    first = write_bytes("ann", "GET {replay(join(), 287_31)}\n", 1s).bytes()
+    send_sigterm()
+    start([])
+    close("joiner")
+    expect write_bytes("bo", "GET {replay(join(), 287_31)}\n", 1s).bytes() == first
+  })
+}
+
+test "a request that's refused doesn't count against the client" {
+  with_server(() => {
+    key = join()
+    earlier = replay(key, 819)
+    ticket = replay(key, 819)
+    expect ask("client", "GIVEUP {earlier}") == "ERR expired_ticket"
+    expect ask("client", "GIVEUP {key}.3") == "ERR expired_ticket"
+    expect ask("client", "GIVEUP {"0".repeat(32)}.2") == "ERR unknown_key"
+    expect ask("client", "REPLAY {key} 81999") == "ERR unknown_trial"
+    expect ask("garbled", "DONE {ticket} 12") == "ERR syntax"
+
+    set_disk_fault(:full)
+    expect ask("unlucky", "GIVEUP {ticket}") == "ERR busy"
+    set_disk_fault(:ok)
+    expect finish(ticket, Client()) == "PASS"
+  })
+}
+
+test "a verdict outlasts a power failure" {
+  with_server(() => {
+    ticket = replay(join(), 819)
+    expect finish(ticket, Client()) == "PASS"
+    power_loss()
+    start([])
+    expect ask("client", "GIVEUP {ticket}") == "PASS"
+  })
+}
+
+test "connections that share a ticket all pass" {
+  with_server(() => {
+    ticket = replay(join(), 819_21_33_52)
+    verdicts =
+      simulate(only: [], () => tasks.map_index(3, i => finish(ticket, Client(), "client-{i}")))
+    expect verdicts == ["PASS", "PASS", "PASS"]
+  })
+}
+
+test "whatever fails in the server, a careful client passes" {
+  with_server(() => {
+    ticket = replay(join(), 819_23_52)
+    var client = Client()
+    simulate(() => {
+      for _ in 0..3 { expect take_step(edit client, ticket) is none }
+    })
+
+    expect finish(ticket, client) == "PASS"
   })
 }

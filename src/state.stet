@@ -2,13 +2,14 @@
 import sha256
 import server/saved_state
 import server/store
+import ./campaigns { Campaign, Refusal }
 
 // A campaign is stored under the hash of its key, so the data folder gives no key away.
 type KeyHash = [u8; 32]
 
 fn hash_of(key: Str) -> KeyHash { sha256.sha256(key) }
 
-data Entry { last_used: Moment }
+data Entry { campaign: Campaign, last_used: Moment }
 
 pub type State { campaigns: store.Table<KeyHash, Entry> = store.Table() }
 
@@ -21,5 +22,19 @@ pub State is saved_state.Stored {
 }
 
 pub fn State.join(edit self, key: Str, now: Moment) {
-  @campaigns.insert(hash_of(key), Entry { last_used: now })
+  @campaigns.insert(hash_of(key), Entry { campaign: Campaign(), last_used: now })
+}
+
+// Edits the campaign that has this key.
+pub fn State.use_campaign<T: Owned>(
+  edit self,
+  key: Str,
+  now: Moment,
+  make_edit: fn(edit Campaign) -> T fails Refusal,
+) -> T fails Refusal {
+  var entry = @campaigns.get(hash_of(key)) else fail Refusal.unknown_key
+  outcome = make_edit(edit entry.campaign)
+  entry.last_used = now
+  @campaigns.put(hash_of(key), entry)
+  outcome
 }

@@ -1,14 +1,20 @@
 // Handles one connection. Nothing is sent until the change behind it is safely on disk.
 import codec
+import error
 import net
 import server/listener
 import server/rules
+import ./campaigns { Campaign, Refusal }
+import ./downloads { Reply }
+import ./frames
 import ./protocol { Request }
 import ./state { database }
+import ./trials
 
 const max_line_size = 256
 
 pub const options: listener.Options = listener.Options {
+  memory_per_connection: 256 << 10,  // A few copies of the largest piece.
   request_read_timeout: 30s,
   shutdown_timeout: 4s,
 }
@@ -21,22 +27,54 @@ pub fn handle_connection(edit connection: listener.Connection) {
     // A bad line closes the connection, since the client may be speaking some other protocol.
     request = protocol.parse(line) else return connection.send("ERR syntax\n")
     response = respond(request) catch e {
-      Log.line("can't save a change: {e}")
-      return connection.send("ERR busy\n")
+      match e {
+        Refusal(reason) => Response.lines("ERR {reason.name}")
+        error.Error(failure) => {
+          Log.line("can't save a change: {failure}")
+          return connection.send("ERR busy\n")
+        }
+      }
     }
 
-    connection.send("{response}\n")
+    match response {
+      :lines(text) => connection.send("{text}\n")
+      :download(reply) => {
+        // A cut is an orderly close. After a reset, chance would decide which bytes arrive.
+        if frames.write(reply, frame => connection.send(frame)) is :close { return }
+      }
+    }
   }
 }
 
-fn respond(request: Request) -> Text {
+type Response = lines(Text) | download(Reply)
+
+fn respond(request: Request) -> Response {
   match request {
     :join => {
       key = codec.hex(Random.bytes(16))
       database.change(rules.no_caller(), (state, tx) => state.join(key, tx.now))
-      "KEY {key}"
+      :lines("KEY {key}")
+    }
+    :replay(key, number) => {
+      trial = trials.from_number(number) else fail Refusal.unknown_trial
+      :lines(protocol.trial_line(key, change(key, campaign => campaign.replay(trial))))
+    }
+    :act(ticket, action) => {
+      match change(ticket.key, campaign => campaign.answer(ticket.serial, action)) {
+        :reply(reply) => :download(reply)
+        :verdict(verdict) => :lines(protocol.verdict_line(verdict))
+      }
     }
   }
+}
+
+// Edits a campaign, and waits until that's on disk. So even after a crash, the server never takes
+// a piece that it sent for one that it didn't.
+fn change<T: Copy + Owned>(
+  key: Str,
+  make_edit: pure fn(edit Campaign) -> T fails Refusal uses nothing,
+) -> T {
+  database.change(rules.no_caller(), (state, tx) => state.use_campaign(key, tx.now, make_edit))
 }
 
 // The listener calls this whenever a connection ends, unless handle_connection returned normally.

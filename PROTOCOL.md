@@ -1,0 +1,86 @@
+# The protocol
+
+A request is one line of words, of at most 256 bytes, that ends with LF or CR LF. The server's lines end with LF. Numbers are decimal. A connection holds no state, so any request may be sent on any connection.
+
+## Getting a trial
+
+| Request | Reply | |
+|-|-|-|
+| `JOIN` | `KEY key` | Starts a campaign. Keep the key private. |
+| `REPLAY key number` | `TRIAL number ticket` | Runs the trial with that number. An unfinished run is dropped without a verdict. |
+
+A ticket stands for one run of one trial, and works until the campaign's next run starts.
+
+## Downloading
+
+| Request | Meaning |
+|-|-|
+| `GET ticket` | Send the file from its start. |
+| `GET ticket version count` | I have the first `count` pieces of that version. Send the ones after them. |
+| `DONE ticket checksum` | I have the whole file, and this is its SHA-256 in hex. |
+| `GIVEUP ticket` | I can't finish. Have your test harness send this if the client crashes or hangs. |
+
+The reply to `GET` is a FILE line, then any number of pieces in order, then `END`:
+
+    FILE version size pieces check
+    PIECE index length check
+    (exactly `length` bytes, with no line ending after them)
+    END
+
+Pieces count from 0, and the file is all of them in order. A check is a CRC-32 (the one in zlib) as eight lower-case hex digits. A piece's check covers its bytes. A FILE line's covers the text `version size pieces`, with its two spaces.
+
+**`END` ends the reply, and not the file.** A reply may stop early, or have no pieces at all. Ask again until you have as many pieces as the FILE line says.
+
+If the version that you name isn't the latest, you get the latest from piece 0.
+
+## What may go wrong
+
+| Fault | What you see | What to do |
+|-|-|-|
+| `cut` | The connection closes before a FILE line or a piece is whole. | Drop that part, connect again and resume. |
+| `damage` | A check doesn't match. A PIECE line's index and length can still be trusted. | Drop that FILE line or piece, and ask again. |
+| `replace` | The connection closes, and the next FILE line has a new version. Its size may be the same. | Drop all the pieces of the old version. |
+| `repeat` | A FILE line or a piece comes twice. | Ignore the second. |
+
+A fault strikes at one of five stages: the FILE line that starts the download (`opening`), the `first` piece, a piece in the `middle`, the FILE line of a reply after that piece (`resume`), or the `last` piece. A reply has at most one fault, and a trial has at most six.
+
+## Verdicts
+
+`DONE` and `GIVEUP` are answered with `PASS` or `FAIL reason explanation…`, and so is a `GET` that breaks a rule. The verdict is then the answer to every request with that ticket, so if you lose it, ask again.
+
+These are the only ways to fail:
+
+| Reason | The client |
+|-|-|
+| `unknown_version` | named a version that the file hasn't had in this run |
+| `skipped_piece` | claimed a piece that hadn't been sent intact in this run |
+| `incomplete` | sent `DONE` before every piece of the latest version had been sent intact in this run |
+| `wrong_checksum` | sent `DONE` with a checksum other than the latest version's |
+| `gave_up` | sent `GIVEUP` |
+
+Everything else is allowed. A client may take as long as it likes, hang up at any point, use several connections at once, repeat a request, ask again for pieces that it has, name an old version, or start from the beginning every time. But a fault is sent only once, so a client that hangs up before one arrives isn't tested by it.
+
+## Errors
+
+Any request may get `ERR word`, which never counts against the client.
+
+| Word | Meaning |
+|-|-|
+| `syntax` | The line isn't a request. The server closes the connection. |
+| `busy` | The server has no room for the connection, or couldn't save. It closes the connection. Send the request again later. |
+| `unknown_key` | No campaign has this key. |
+| `unknown_trial` | No trial has this number. |
+| `expired_ticket` | The ticket isn't for the campaign's latest run. |
+
+The server also closes a connection that's been silent for a minute.
+
+## Trial numbers
+
+A trial's number spells it out, so it gives the same file and the same faults on any server. It has three digits for the file (100 to 999), and then two for each fault, in rising order.
+
+| Digit | 1 | 2 | 3 | 4 | 5 |
+|-|-|-|-|-|-|
+| The first is the stage | opening | first | middle | resume | last |
+| The second is the fault | cut | damage | replace | repeat | |
+
+So 417 is file 417 with no faults, and 4173142 is the same file with `cut@middle` and then `damage@resume`. Files have 5 to 128 pieces of up to 64 KiB each.
