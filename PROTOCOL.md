@@ -7,7 +7,8 @@ A request is one line of words, of at most 256 bytes, that ends with LF or CR LF
 | Request | Reply | |
 |-|-|-|
 | `JOIN` | `KEY key` | Starts a campaign. Keep the key private. |
-| `REPLAY key number` | `TRIAL number ticket` | Runs the trial with that number. An unfinished run is dropped without a verdict. |
+| `NEXT key` | `TRIAL number ticket` | Runs the trial that the server chooses. Until that run has a verdict, you get the same ticket again. |
+| `REPLAY key number` | `TRIAL number ticket` | Runs the trial with that number. It's judged, but doesn't count toward the campaign. An unfinished run is dropped without a verdict. |
 
 A ticket stands for one run of one trial, and works until the campaign's next run starts.
 

@@ -38,3 +38,11 @@ pub fn next_action(client: Client) -> Action {
 pub fn play(edit run: Run, take client: Client) {
   while run.answer(next_action(client)) is :reply(reply) { client.receive(bytes_of(reply)) }
 }
+
+// Runs a trial to a pass or a failure, for tests that don't care how the client got there.
+pub fn judged(trial: Trial, passes: Bool) -> Run {
+  var run = Run(trial)
+  while not run.download.is_complete() { _ = run.answer(:get(none)) }
+  _ = run.answer(if passes { :done(run.download.attachment().checksum()) } else { :give_up })
+  run
+}

@@ -167,3 +167,11 @@ test "whatever fails in the server, a careful client passes" {
     expect finish(ticket, client) == "PASS"
   })
 }
+
+test "requests for the next trial that arrive together get the same one" {
+  with_server(() => {
+    key = join()
+    lines = simulate(only: [], () => tasks.map_index(3, i => ask("client-{i}", "NEXT {key}")))
+    expect lines.all(line => line == lines[0]) and ticket_in(lines[0]) == "{key}.1"
+  })
+}

@@ -8,12 +8,13 @@ import ./runs { Action, Mistake, Verdict }
 // A ticket names one run of one campaign.
 pub data Ticket { key: Text, serial: Size }
 
-pub type Request = join | replay(key: Text, number: Size) | act(Ticket, Action)
+pub type Request = join | next(key: Text) | replay(key: Text, number: Size) | act(Ticket, Action)
 
 // Returns none if the line isn't a request.
 pub fn parse(line: [u8]) -> Request? {
   match (try line.utf8()).words().list() {
     ["JOIN"] => :join
+    ["NEXT", key] => :next(key)
     ["REPLAY", key, number] => :replay(key, try parse_number(number))
     ["GET", ticket] => :act(try parse_ticket(ticket), :get(none))
     ["GET", ticket, version, pieces] => {

@@ -55,6 +55,7 @@ fn respond(request: Request) -> Response {
       database.change(rules.no_caller(), (state, tx) => state.join(key, tx.now))
       :lines("KEY {key}")
     }
+    :next(key) => :lines(protocol.trial_line(key, change(key, campaign => campaign.next())))
     :replay(key, number) => {
       trial = trials.from_number(number) else fail Refusal.unknown_trial
       :lines(protocol.trial_line(key, change(key, campaign => campaign.replay(trial))))
