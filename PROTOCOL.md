@@ -12,6 +12,8 @@ A request is one line of words, of at most 256 bytes, that ends with LF or CR LF
 
 A ticket stands for one run of one trial, and works until the campaign's next run starts.
 
+`NEXT` picks the pairs of fault and stage that the client has passed least often. After a failure it gives smaller trials on the same file, until the client has passed with each one of the remaining faults left out. The smallest trial that the client failed is then a *reproduction*, and later trials avoid that combination of faults. So start a new campaign for each new build of the client.
+
 ## Downloading
 
 | Request | Meaning |
@@ -69,6 +71,7 @@ Any request may get `ERR word`, which never counts against the client.
 |-|-|
 | `syntax` | The line isn't a request. The server closes the connection. |
 | `busy` | The server has no room for the connection, or couldn't save. It closes the connection. Send the request again later. |
+| `full` | The campaign has 200 reproductions, and chooses no more trials. |
 | `unknown_key` | No campaign has this key. |
 | `unknown_trial` | No trial has this number. |
 | `expired_ticket` | The ticket isn't for the campaign's latest run. |

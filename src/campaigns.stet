@@ -1,18 +1,24 @@
 // One client's campaign: the run that it's on, and what its earlier runs have shown.
 import server/store
 import ./coverage { Coverage }
+import ./findings { Finding }
 import ./runs { Action, Answer, Run }
 import ./trials { Trial }
 
+const max_reproductions = 200
+
 // Why a request isn't carried out. None of these counts against the client.
-pub type Refusal = unknown_key | unknown_trial | expired_ticket
+pub type Refusal = unknown_key | unknown_trial | expired_ticket | full
 
 pub type Campaign {
   pub readonly serial: Size = 0,  // Runs are numbered from 1, and this is the latest.
   pub readonly run: Run? = none,
   is_replay: Bool = false,  // The campaign learns nothing from a run that the client chose.
   pub readonly coverage: Coverage = Coverage(),
+  pub readonly shrinking: Finding? = none,
+  pub readonly reproductions: List<Finding> = [],
 }
+  claim every finding in @reproductions { finding.is_minimal() }
 
 pub Campaign is store.Row
 
@@ -22,12 +28,21 @@ pub fn Campaign.new() -> Campaign { Campaign {} }
 pub data Assignment { serial: Size, trial: Trial }
 
 // Returns the same run until it has a verdict, so the request is safe to repeat.
-pub fn Campaign.next(edit self) -> Assignment {
+pub fn Campaign.next(edit self, quota: Size = max_reproductions) -> Assignment fails Refusal {
   if @run is some(run) and run.verdict is none and not @is_replay {
     return Assignment { serial: @serial, trial: run.trial() }
   }
 
-  @start(@coverage.choose(seed: @serial), is_replay: false)
+  @start(@choose_trial(quota), is_replay: false)
+}
+
+fn Campaign.choose_trial(self, quota: Size) -> Trial fails Refusal {
+  if @shrinking is some(finding) {
+    return finding.next_candidate() else panic("a finished search becomes a reproduction")
+  }
+
+  if @reproductions.size >= quota { fail Refusal.full }
+  @coverage.choose(seed: @serial, known_failures: @reproductions.map(it => it.trial().faults))
 }
 
 // Starts a run of the client's own choice. An unfinished run is dropped without a verdict.
@@ -44,11 +59,42 @@ pub fn Campaign.answer(edit self, serial: Size, action: Action) -> Answer fails 
   // A late request from an earlier run can't be held against this one.
   claim if serial != old @serial { fails and identical(self, old self) }
 
+  // A finding is only ever made of the run that the client has just been told it failed.
+  claim every finding in @reproductions {
+    is_known(old self, finding.run) or identical(@run, finding.run)
+  }
+
+  claim if @shrinking is some(finding) {
+    is_known(old self, finding.run) or identical(@run, finding.run)
+  }
+
   if serial != @serial { fail Refusal.expired_ticket }
   var run = @run else fail Refusal.expired_ticket
   was_open = run.verdict is none
   answer = run.answer(action)
-  if was_open and answer is :verdict(_) and not @is_replay { @coverage.record(run) }
+  if was_open and answer is :verdict(_) and not @is_replay { @learn_from(run) }
   @run = run
   answer
+}
+
+spec fn is_known(campaign: Campaign, run: Run) -> Bool {
+  (campaign.shrinking is some(finding) and identical(finding.run, run))
+    or any finding in campaign.reproductions { identical(finding.run, run) }
+}
+
+fn Campaign.learn_from(edit self, run: Run) {
+  @coverage.record(run)
+  if edit @shrinking is some(finding) {
+    finding.record(run)
+  } else if run.has_failed() {
+    @shrinking = Finding(run)
+  }
+
+  finished = @shrinking else return
+  if finished.next_candidate() is not none { return }
+
+  // A failure with no faults can't be avoided, so it may be found many times.
+  is_new = @reproductions.all(known => known.trial().faults != finished.trial().faults)
+  if is_new { @reproductions.push(finished) }
+  @shrinking = none
 }

@@ -1,4 +1,4 @@
-import ./helpers { numbered }
+import ./helpers { numbered, trial_of }
 import ./trials { Fault, all_faults }
 
 // Plays the campaign's current run to a pass or a failure.
@@ -43,4 +43,80 @@ test "a replay teaches the campaign nothing" {
   _ = campaign.replay(numbered(819_11))
   campaign.finish(passes: each(true, false))
   expect campaign.total_passes() == 0 and campaign.next().trial.faults.size == 6
+}
+
+// Runs the next trial for a client that fails whenever it meets all the faults of one of its bugs.
+// Returns the trial, and whether the client passed.
+fn Campaign.take_turn(edit self, bugs: [List<Fault>]) -> (Trial, Bool) {
+  trial = @next().trial
+  passes = not bugs.any(bug => bug.all(fault => trial.faults.has(fault)))
+  @finish(passes)
+  (trial, passes)
+}
+
+fn Campaign.reproduced_faults(self) -> List<Text> {
+  @reproductions.map(finding => finding.trial().faults_label()).sorted()
+}
+
+test "bugs that hide one another are all found, and the other pairs are all passed" {
+  bugs = [819_22, 819_32, 819_52, 819_41].map(number => numbered(number).faults)
+  var campaign = Campaign()
+  for _ in 0..40 { _ = campaign.take_turn(bugs) }
+
+  expect campaign.reproduced_faults()
+    == ["cut@resume", "damage@first", "damage@last", "damage@middle"]
+  expect all_faults.count(fault => campaign.coverage.passes(fault) > 0) == 16
+}
+
+test "later trials find a bug that needs two faults together" {
+  var campaign = Campaign()
+  for _ in 0..100 { _ = campaign.take_turn([numbered(819_21_53).faults]) }
+  expect campaign.reproduced_faults() == ["cut@first,replace@last"]
+}
+
+test "a client that fails with no faults gets that one reproduction" {
+  var campaign = Campaign()
+  for _ in 0..12 { _ = campaign.take_turn([[]]) }
+  expect campaign.reproduced_faults() == ["none"] and campaign.total_passes() == 0
+}
+
+test "a candidate that's dropped for a replay is given again, and isn't reported" {
+  var campaign = Campaign()
+  (failed, _) = campaign.take_turn([[]])
+  candidate = campaign.next().trial
+  _ = campaign.replay(candidate)
+  campaign.finish(passes: false)
+
+  expect campaign.next().trial == candidate
+  expect campaign.shrinking?.trial() == failed and campaign.reproductions.is_empty()
+}
+
+test "each new trial has an untested pair while there is one, and each finding was failed" (
+  causes: [(Fault, Fault?); 3],
+) {
+  set_time_limit(120s)
+  bugs = causes.map(((one, other)) => trial_of(819, [one, other else one]).faults)
+  var campaign = Campaign(), failed = List<Trial>(), untested = all_faults
+  for _ in 0..16 {
+    was_shrinking = campaign.shrinking is not none
+    (trial, passes) = campaign.take_turn(bugs)
+    expect was_shrinking or untested.is_empty() or trial.faults.any(fault => untested.has(fault))
+
+    if passes { untested.retain(fault => not trial.faults.has(fault)) } else { failed.push(trial) }
+    for finding in campaign.reproductions {
+      expect failed.has(finding.trial()) and bugs.has(finding.trial().faults)
+      untested.retain(fault => not finding.trial().faults.has(fault))
+    }
+  }
+}
+
+test "a campaign stops choosing trials at its quota of reproductions" {
+  var campaign = Campaign()
+  while campaign.reproductions.size < 2 {
+    trial = campaign.next(quota: 2).trial
+    campaign.finish(passes: trial.faults.size < 3)
+  }
+
+  expect campaign.next(quota: 2) fails :full
+  expect campaign.replay(numbered(819)).trial == numbered(819)
 }

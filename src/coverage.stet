@@ -21,12 +21,24 @@ pub fn Coverage.record(edit self, run: Run) {
 
 // Fills a trial with the least tested faults. The seed picks the file and breaks ties, so once
 // everything is covered, later trials still bring new files and new combinations.
-pub fn Coverage.choose(self, seed: Int) -> Trial {
-  var rng = random.new(seed), ranked = all_faults
+//
+// It avoids every combination of faults in `known_failures`, which would only find the same bug
+// again and hide the others.
+pub fn Coverage.choose(self, seed: Int, known_failures: [List<Fault>] = []) -> Trial {
+  var rng = random.new(seed), ranked = all_faults, chosen = List<Fault>()
   file = rng.between(100, 999)
   rng.shuffle(edit ranked)
   ranked.sort_by(fault => @passes(fault))
 
-  chosen = ranked.first_items(max_faults)
+  for fault in ranked {
+    if chosen.size == max_faults { break }
+    if not known_failures.any(known => completes(known, chosen, fault)) { chosen.push(fault) }
+  }
+
   Trial { file, faults: all_faults.filter(fault => chosen.has(fault)) }
+}
+
+// Whether `fault` is the one part of `combination` that isn't chosen yet.
+fn completes(combination: [Fault], chosen: [Fault], fault: Fault) -> Bool {
+  combination.has(fault) and combination.all(part => part == fault or chosen.has(part))
 }

@@ -42,7 +42,7 @@ fn without(trial: Trial, position: Size) -> Trial {
 }
 
 // Whether the client has passed with each one of the faults left out.
-pub spec fn Finding.is_minimal(self) -> Bool {
+pub fn Finding.is_minimal(self) -> Bool {
   every position in 0..@trial().faults.size { @passed.has(without(@trial(), position)) }
 }
 
