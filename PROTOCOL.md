@@ -63,6 +63,26 @@ These are the only ways to fail:
 
 Everything else is allowed. A client may take as long as it likes, hang up at any point, use several connections at once, repeat a request, ask again for pieces that it has, name an old version, or start from the beginning every time. But a fault is sent only once, so a client that hangs up before one arrives isn't tested by it.
 
+## The report
+
+`REPORT key` is answered with a STATUS line, a PAIR line for each of the twenty pairs, a line for each reproduction, and `END`:
+
+    STATUS status
+    PAIR fault@stage result
+    REPRODUCTION number faults original reason explanation…
+    END
+
+| Status | Meaning |
+|-|-|
+| `exploring` | Some pairs are untested. |
+| `shrinking` | The client has failed, and the next trials look for a reproduction. |
+| `blocked` | The client has failed a trial with no faults. Mend that first. |
+| `covered` | No pair is untested. Further trials bring new files and new combinations. |
+
+A pair's result is `failed` if that fault alone is a reproduction, `passed` if the client has passed a trial that had it, and otherwise `untested`.
+
+In a reproduction, `number` is the trial to give to `REPLAY`, `faults` lists its faults with commas between them (or is `none`), and `original` is the trial that it was shrunk from. The reason is the one for which the client failed the reproduction.
+
 ## Errors
 
 Any request may get `ERR word`, which never counts against the client.

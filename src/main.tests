@@ -175,3 +175,62 @@ test "requests for the next trial that arrive together get the same one" {
     expect lines.all(line => line == lines[0]) and ticket_in(lines[0]) == "{key}.1"
   })
 }
+
+// The report, without the lines of the pairs that have this result.
+fn report_without(key: Str, result: Str) -> List<Text> {
+  ask("reader", "REPORT {key}")
+    .lines()
+    .filter(line => not line.ends_with(result))
+    .map(line => copy line)
+}
+
+fn next_ticket(key: Str) -> Text { ticket_in(ask("joiner", "NEXT {key}")) }
+
+test "a careful client covers every pair in four trials, and no other campaign is touched" {
+  with_server(() => {
+    (key, other_key) = (join(), join())
+    for _ in 0..4 {
+      expect report_without(key, "passed")[0] == "STATUS exploring"
+      expect finish(next_ticket(key), Client()) == "PASS"
+    }
+
+    expect report_without(key, "passed") == ["STATUS covered", "END"]
+    expect report_without(other_key, "untested") == ["STATUS exploring", "END"]
+    expect ask("reader", "REPORT {"0".repeat(32)}") == "ERR unknown_key"
+  })
+}
+
+test "a failure is reported once it has been shrunk, even across power failures" {
+  with_server(() => {
+    key = join()
+    expect finish(next_ticket(key), Client([:keeps_old_version])).starts_with("FAIL")
+    while report_without(key, "untested")[0] == "STATUS shrinking" {
+      expect not ask("reader", "REPORT {key}").contains("REPRODUCTION")
+      _ = finish(next_ticket(key), Client([:keeps_old_version]))
+      power_loss()
+      start([])
+      for connection in ["joiner", "reader"] { close(connection) }
+    }
+
+    reason = "wrong_checksum the checksum isn't that of the file's latest version"
+    expect report_without(key, "untested").filter(line => not line.ends_with("passed")) == [
+      "STATUS exploring",
+      "PAIR replace@middle failed",
+      "REPRODUCTION 64133 replace@middle 641132131334254 {reason}",
+      "END",
+    ]
+    expect finish(replay(key, 64133), Client([:keeps_old_version])) == "FAIL {reason}"
+  })
+}
+
+test "a client that fails with no faults is told that it's blocked" {
+  with_server(() => {
+    key = join()
+    for _ in 0..2 { _ = ask("client", "GIVEUP {next_ticket(key)}") }
+    expect report_without(key, "untested") == [
+      "STATUS blocked",
+      "REPRODUCTION 641 none 641132131334254 gave_up the client gave up",
+      "END",
+    ]
+  })
+}

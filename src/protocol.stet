@@ -8,7 +8,12 @@ import ./runs { Action, Mistake, Verdict }
 // A ticket names one run of one campaign.
 pub data Ticket { key: Text, serial: Size }
 
-pub type Request = join | next(key: Text) | replay(key: Text, number: Size) | act(Ticket, Action)
+pub type Request =
+  | join
+  | next(key: Text)
+  | replay(key: Text, number: Size)
+  | act(Ticket, Action)
+  | report(key: Text)
 
 // Returns none if the line isn't a request.
 pub fn parse(line: [u8]) -> Request? {
@@ -24,6 +29,7 @@ pub fn parse(line: [u8]) -> Request? {
     ["DONE", ticket, checksum] =>
       :act(try parse_ticket(ticket), :done(try parse_checksum(checksum)))
     ["GIVEUP", ticket] => :act(try parse_ticket(ticket), :give_up)
+    ["REPORT", key] => :report(key)
     else => none
   }
 }
@@ -55,7 +61,7 @@ pub fn verdict_line(verdict: Verdict) -> Text {
 }
 
 // A word for programs, and then an explanation for people.
-fn describe(mistake: Mistake) -> Text {
+pub fn describe(mistake: Mistake) -> Text {
   match mistake {
     :unknown_version(version) =>
       "unknown_version asked to resume version {version}, which was never offered"

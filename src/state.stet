@@ -25,6 +25,10 @@ pub fn State.join(edit self, key: Str, now: Moment) {
   @campaigns.insert(hash_of(key), Entry { campaign: Campaign(), last_used: now })
 }
 
+pub fn State.campaign(self, key: Str) -> Campaign fails Refusal {
+  @campaigns.get(hash_of(key))?.campaign else fail Refusal.unknown_key
+}
+
 // Edits the campaign that has this key.
 pub fn State.use_campaign<T: Owned>(
   edit self,

@@ -8,6 +8,7 @@ import ./campaigns { Campaign, Refusal }
 import ./downloads { Reply }
 import ./frames
 import ./protocol { Request }
+import ./reports
 import ./state { database }
 import ./trials
 
@@ -66,6 +67,7 @@ fn respond(request: Request) -> Response {
         :verdict(verdict) => :lines(protocol.verdict_line(verdict))
       }
     }
+    :report(key) => :lines(reports.report(database.state().campaign(key)))
   }
 }
 
