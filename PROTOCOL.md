@@ -92,7 +92,8 @@ Any request may get `ERR word`, which never counts against the client.
 | `syntax` | The line isn't a request. The server closes the connection. |
 | `busy` | The server has no room for the connection, or couldn't save. It closes the connection. Send the request again later. |
 | `full` | The campaign has 200 reproductions, and chooses no more trials. |
-| `unknown_key` | No campaign has this key. |
+| `too_many` | Your address has started too many campaigns. It may start 200 at once, and 1,000 a day after that. |
+| `unknown_key` | No campaign has this key. One may be removed after 30 days with no request but `REPORT`. |
 | `unknown_trial` | No trial has this number. |
 | `expired_ticket` | The ticket isn't for the campaign's latest run. |
 

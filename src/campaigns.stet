@@ -8,7 +8,7 @@ import ./trials { Trial }
 const max_reproductions = 200
 
 // Why a request isn't carried out. None of these counts against the client.
-pub type Refusal = unknown_key | unknown_trial | expired_ticket | full
+pub type Refusal = unknown_key | unknown_trial | expired_ticket | full | too_many
 
 pub type Campaign {
   pub readonly serial: Size = 0,  // Runs are numbered from 1, and this is the latest.

@@ -2,8 +2,8 @@
 import codec
 import tasks
 import server/scenarios {
-  checkpoint, close, count_writes_containing, power_loss, send_sigterm, set_disk_fault, start,
-  write_bytes,
+  checkpoint, close, count_writes_containing, day, move_clock, power_loss, send_sigterm,
+  set_disk_fault, start, wait, write_bytes, write_bytes_until,
 }
 import ./clients { Client }
 
@@ -232,5 +232,33 @@ test "a client that fails with no faults is told that it's blocked" {
       "REPRODUCTION 641 none 641132131334254 gave_up the client gave up",
       "END",
     ]
+  })
+}
+
+test "an address that starts too many campaigns has to wait, but can use those that it has" {
+  with_server(() => {
+    key = join()
+    replies = write_bytes_until("greedy", "JOIN\n".repeat(200), 10s, it => it.contains("ERR"))
+    lines = replies.bytes().utf8_lossy().lines().map(line => copy line)
+    expect lines.size == 200 and lines.find("ERR too_many") == 199
+    expect finish(replay(key, 819), Client()) == "PASS"
+
+    wait(2m)
+    expect ask("patient", "JOIN").starts_with("KEY")
+  })
+}
+
+test "a campaign is removed only after 30 days without use" {
+  with_server(() => {
+    (used, unused) = (join(), join())
+    move_clock(day * 29)
+    _ = join()
+    _ = next_ticket(used)
+    expect ask("reader", "REPORT {unused}").starts_with("STATUS")
+
+    move_clock(day * 2)
+    _ = join()
+    expect ask("reader", "REPORT {unused}") == "ERR unknown_key"
+    expect ask("reader", "REPORT {used}").starts_with("STATUS")
   })
 }

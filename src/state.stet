@@ -4,6 +4,9 @@ import server/saved_state
 import server/store
 import ./campaigns { Campaign, Refusal }
 
+const keep_unused_for = 720h  // 30 days
+const max_removals_per_join = 100
+
 // A campaign is stored under the hash of its key, so the data folder gives no key away.
 type KeyHash = [u8; 32]
 
@@ -11,7 +14,15 @@ fn hash_of(key: Str) -> KeyHash { sha256.sha256(key) }
 
 data Entry { campaign: Campaign, last_used: Moment }
 
-pub type State { campaigns: store.Table<KeyHash, Entry> = store.Table() }
+data EntryIndexes { last_used: store.Index<Moment> }
+
+EntryIndexes is store.Indexes<KeyHash, Entry> {
+  fn add_keys(edit self, _id: KeyHash, entry: Entry) { @last_used.add(entry.last_used) }
+}
+
+pub type State {
+  campaigns: store.Table<KeyHash, Entry, store.InMemory, EntryIndexes> = store.Table(),
+}
 
 pub State is store.Tables
 
@@ -21,7 +32,13 @@ pub State is saved_state.Stored {
   fn rules(_before: State, _after: State, edit _tx: saved_state.Tx) {}
 }
 
+// A new campaign also clears out some that nobody uses any more.
 pub fn State.join(edit self, key: Str, now: Moment) {
+  _ = @campaigns.remove_range_by(
+    it => it.last_used,
+    :before(now - keep_unused_for),
+    max_removals_per_join,
+  )
   @campaigns.insert(hash_of(key), Entry { campaign: Campaign(), last_used: now })
 }
 

@@ -3,6 +3,7 @@ import codec
 import error
 import net
 import server/listener
+import server/rate
 import server/rules
 import ./campaigns { Campaign, Refusal }
 import ./downloads { Reply }
@@ -13,6 +14,9 @@ import ./state { database }
 import ./trials
 
 const max_line_size = 256
+
+// Anyone may join, so this keeps one address from filling the store.
+const joins = rate.Rate { name: "joins", n: 1000, per: 24h, burst: 200 }
 
 pub const options: listener.Options = listener.Options {
   memory_per_connection: 256 << 10,  // A few copies of the largest piece.
@@ -27,7 +31,7 @@ pub fn handle_connection(edit connection: listener.Connection) {
 
     // A bad line closes the connection, since the client may be speaking some other protocol.
     request = protocol.parse(line) else return connection.send("ERR syntax\n")
-    response = respond(request) catch e {
+    response = respond(request, connection.source()) catch e {
       match e {
         Refusal(reason) => Response.lines("ERR {reason.name}")
         error.Error(failure) => {
@@ -49,9 +53,11 @@ pub fn handle_connection(edit connection: listener.Connection) {
 
 type Response = lines(Text) | download(Reply)
 
-fn respond(request: Request) -> Response {
+// `source` stands for the client's address.
+fn respond(request: Request, source: u64) -> Response {
   match request {
     :join => {
+      if not rate.spend(joins, "{source}", 1) { fail Refusal.too_many }
       key = codec.hex(Random.bytes(16))
       database.change(rules.no_caller(), (state, tx) => state.join(key, tx.now))
       :lines("KEY {key}")
