@@ -1,0 +1,71 @@
+#!/usr/bin/env python3
+"""Runs the example client against the built server, over real sockets."""
+import os
+import pathlib
+import subprocess
+import sys
+from concurrent.futures import ThreadPoolExecutor
+
+sys.dont_write_bytecode = True
+sys.path.insert(0, str(pathlib.Path(__file__).resolve().parent.parent / "example"))
+import client
+
+ADDRESS = ("127.0.0.1", int(os.environ["PORT"]))
+LARGEST_FILE = 609  # 8,323,072 bytes
+
+
+def replay(key, number, bug=None):
+    return client.run_trial(ADDRESS, f"REPLAY {key} {number}", bug)[1]
+
+
+def reproductions(bug):
+    """Runs a campaign, checks what it reports by replaying it, and returns the faults of each."""
+    key = client.join(ADDRESS)
+    report = client.run_campaign(ADDRESS, key, bug, min_runs=20, show=lambda *_: None)
+    assert report[0] == ["STATUS", "covered"], report
+    found = [line[1:] for line in report if line[0] == "REPRODUCTION"]
+    for number, _, _, *reason in found:
+        assert replay(key, number, bug) == ["FAIL", *reason], (bug, number)
+        assert replay(key, number) == ["PASS"], number
+        for at in range(3, len(number), 2):
+            assert replay(key, number[:at] + number[at + 2:], bug) == ["PASS"], (bug, number, at)
+    return [faults.split(",") for _, faults, *_ in found]
+
+
+def check_campaigns():
+    bugs = [None, *client.BUGS]
+    with ThreadPoolExecutor(len(bugs)) as pool:
+        found = dict(zip(bugs, pool.map(reproductions, bugs)))
+
+    assert found[None] == []
+    for bug, size, kinds in [
+        ("trusts-checks", 1, {"damage"}),
+        ("appends-repeats", 1, {"repeat"}),
+        ("keeps-cut-piece", 1, {"cut"}),
+        ("compares-only-size", 1, {"replace"}),
+        ("retries-twice", 3, {"cut", "replace"}),
+    ]:
+        assert found[bug], f"{bug} wasn't found"
+        for faults in found[bug]:
+            assert len(faults) == size, (bug, faults)
+            assert {fault.split("@")[0] for fault in faults} <= kinds, (bug, faults)
+
+
+def check_largest_file():
+    """Forty clients at once, each with six faults that make it fetch the file several times."""
+    def download(_):
+        return replay(client.join(ADDRESS), f"{LARGEST_FILE}334351525354")
+
+    with ThreadPoolExecutor(40) as pool:
+        assert list(pool.map(download, range(40))) == [["PASS"]] * 40
+
+
+command = [os.environ["PROGRAM"], "--listen", "%s:%d" % ADDRESS]
+with subprocess.Popen(command, stdout=subprocess.PIPE) as server:
+    try:
+        assert server.stdout.readline().startswith(b"listening")
+        check_campaigns()
+        check_largest_file()
+    finally:
+        server.terminate()
+assert server.returncode == 0
