@@ -29,6 +29,8 @@ pub data Assignment { serial: Size, trial: Trial }
 
 // Returns the same run until it has a verdict, so the request is safe to repeat.
 pub fn Campaign.next(edit self, quota: Size = max_reproductions) -> Assignment fails Refusal {
+  claim has_same_findings(self, old self)
+
   if @run is some(run) and run.verdict is none and not @is_replay {
     return Assignment { serial: @serial, trial: run.trial() }
   }
@@ -46,7 +48,15 @@ fn Campaign.choose_trial(self, quota: Size) -> Trial fails Refusal {
 }
 
 // Starts a run of the client's own choice. An unfinished run is dropped without a verdict.
-pub fn Campaign.replay(edit self, trial: Trial) -> Assignment { @start(trial, is_replay: true) }
+pub fn Campaign.replay(edit self, trial: Trial) -> Assignment {
+  claim has_same_findings(self, old self)
+
+  @start(trial, is_replay: true)
+}
+
+spec fn has_same_findings(a: Campaign, b: Campaign) -> Bool {
+  identical(a.shrinking, b.shrinking) and identical(a.reproductions, b.reproductions)
+}
 
 fn Campaign.start(edit self, trial: Trial, is_replay: Bool) -> Assignment {
   @serial += 1

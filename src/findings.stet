@@ -38,6 +38,11 @@ fn keeping(trial: Trial, start: Size, stop: Size) -> Trial {
 fn without(trial: Trial, position: Size) -> Trial {
   require position < trial.faults.size
 
+  claim result.file == trial.file and result.faults.size == trial.faults.size - 1
+  claim every at, fault in result.faults {
+    fault == trial.faults[if at < position { at } else { at + 1 }]
+  }
+
   Trial { file: trial.file, faults: trial.faults[..position] + trial.faults[position + 1..] }
 }
 

@@ -262,3 +262,31 @@ test "a campaign is removed only after 30 days without use" {
     expect ask("reader", "REPORT {used}").starts_with("STATUS")
   })
 }
+
+test "requests that race for a verdict are all told the same one" {
+  with_server(() => {
+    ticket = replay(join(), 819)
+    var client = Client()
+    while not client.is_done() { _ = take_step(edit client, ticket) }
+
+    requests = [
+      "DONE {ticket} {codec.hex(client.checksum())}",
+      "GIVEUP {ticket}",
+      "GET {ticket} 9 0",
+    ]
+    verdicts = simulate(only: [], () => tasks.map_index(3, i => ask("client-{i}", requests[i])))
+    expect verdicts[0].starts_with("PASS") or verdicts[0].starts_with("FAIL")
+    expect verdicts.all(verdict => verdict == verdicts[0])
+  })
+}
+
+test "whatever fails, a failure that the client was told of is kept" {
+  with_server(() => {
+    key = join()
+    ticket = next_ticket(key)
+    reply = simulate(() => ask("client", "GIVEUP {ticket}"))
+    status = report_without(key, "untested")
+    expect status == ["STATUS shrinking", "END"]
+      or (status == ["STATUS exploring", "END"] and not reply.starts_with("FAIL"))
+  })
+}

@@ -29,7 +29,25 @@ pub State is store.Tables
 pub const database = saved_state.Database<State>.new()
 
 pub State is saved_state.Stored {
-  fn rules(_before: State, _after: State, edit _tx: saved_state.Tx) {}
+  // This runs after every change, and nothing is saved if a rule is broken.
+  fn rules(before: State, after: State, edit tx: saved_state.Tx) {
+    results_stand = after.campaigns.all_changes(before.campaigns, (_, old_entry, new_entry) => {
+      earlier = old_entry?.campaign else return true
+      later = new_entry?.campaign else return true
+      keeps_results(earlier, later)
+    })
+
+    tx.guard_rule("a verdict or a reproduction never changes", results_stand)
+  }
+}
+
+fn keeps_results(earlier: Campaign, later: Campaign) -> Bool {
+  if later.reproductions.first_items(earlier.reproductions.size) != earlier.reproductions {
+    return false
+  }
+
+  if later.serial != earlier.serial { return later.serial > earlier.serial }
+  earlier.run?.verdict is none or later.run == earlier.run
 }
 
 // A new campaign also clears out some that nobody uses any more.
