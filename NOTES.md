@@ -4,6 +4,7 @@
 - **The brief names no download protocol,** so this program defines one. If partners already speak another, the wire format and the rules for requests have to change to match it.
 - **Who may use the server?** The brief doesn't say. Anyone who can reach it may start a campaign, and a campaign's random key keeps it private.
 - **Is silence a failure?** Not here, since a slow client looks just like one that has crashed. Whatever runs the client has to say when it has given up.
+- **Should a fault that never arrived be sent again?** The server can't tell what arrived. It counts a fault as sent once the reply is saved, and never sends it twice, since that would make a trial's faults depend on the client. So if a client hangs up early, or the network or the server really fails during a reply, the client can pass without having met that fault. It can't be failed because of it.
 
 ## Rules that must always hold
 1. My client is never failed for something that the protocol allows.
@@ -11,5 +12,16 @@
 3. The same trial number always gives me the same file and the same faults.
 4. A sequence is reported as a reproduction only if my client really failed on it.
 5. Shrinking ends, and my client has passed with any one fault of the reproduction left out.
-6. While a pair of fault and stage is untested, each new trial includes one, and no pair is called tested unless it was sent.
+6. While a pair of fault and stage is untested, each new trial includes one, and no pair is called tested unless my client passed a trial that had it, or failed on it alone.
 7. A verdict that I was given never changes, even if the server crashes, and nobody without my key can see or disturb my results.
+
+## Other rules
+PROTOCOL.md has the rules for requests, verdicts, reports and quotas. Besides those:
+- A `damage` fault spoils both the check and what it covers: one bit of a piece, or the version in a FILE line.
+- An odd-numbered file keeps its size when it's replaced. An even-numbered one gets a new size.
+- A file is replaced before its last piece is sent, so nobody ever has all of an old version.
+- Even a trial with no faults takes two `GET`s, because the first reply stops after the middle piece.
+- While shrinking, a failure for any reason counts, even if the first failure had another.
+- A failed trial covers none of its pairs, since one bug may have hidden another.
+- Two campaigns whose clients behave alike are given the same trials.
+- A passed `REPLAY` doesn't take a reproduction off the report.

@@ -10,7 +10,7 @@ A request is one line of words, of at most 256 bytes, that ends with LF or CR LF
 | `NEXT key` | `TRIAL number ticket` | Runs the trial that the server chooses. Until that run has a verdict, you get the same ticket again. |
 | `REPLAY key number` | `TRIAL number ticket` | Runs the trial with that number. It's judged, but doesn't count toward the campaign. An unfinished run is dropped without a verdict. |
 
-A ticket stands for one run of one trial, and works until the campaign's next run starts.
+A ticket stands for one run of one trial, and works until the campaign's next run starts. It contains the key, so keep it private too.
 
 `NEXT` picks the pairs of fault and stage that the client has passed least often. After a failure it gives smaller trials on the same file, until the client has passed with each one of the remaining faults left out. The smallest trial that the client failed is then a *reproduction*, and later trials avoid that combination of faults. So start a new campaign for each new build of the client.
 
