@@ -30,7 +30,12 @@ pub type Download {
 
 pub Download is store.Row
 
-pub fn Download.new(trial: Trial) -> Download { Download { trial } }
+pub fn Download.new(trial: Trial) -> Download {
+  claim result.trial == trial and result.faults_sent == 0
+  claim result.intact == 0 and result.replaced.is_empty()
+
+  Download { trial }
+}
 
 pub fn Download.version(self) -> Int { @replaced.size + 1 }
 
@@ -99,6 +104,15 @@ pub fn Download.reply_to(edit self, held: Held?) -> Reply {
   }
 
   claim @intact_in(result.attachment.version) is some(intact) and result.stop <= intact
+
+  // It may claim no more than that. A new version starts with no pieces.
+  claim every kept: Held {
+    if @could_hold(kept) and not (old self).could_hold(kept) {
+      kept.pieces <= if kept.version == result.attachment.version { result.stop } else { 0 }
+    }
+  }
+
+  claim @version() == old @version() + if result.fault?.kind == :replace { 1 } else { 0 }
 
   // A reply leaves no gap after what has gone out before.
   claim 0 <= result.start <= old @intact and result.start <= result.stop <= result.attachment.pieces
