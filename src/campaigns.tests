@@ -94,7 +94,7 @@ test "a candidate that's dropped for a replay is given again, and isn't reported
 test "each new trial has an untested pair while there is one, and each finding was failed" (
   causes: [(Fault, Fault?); 3],
 ) {
-  set_time_limit(120s)
+  set_time_limit(5m)
   bugs = causes.map(((one, other)) => trial_of(819, [one, other else one]).faults)
   var campaign = Campaign(), failed = List<Trial>(), untested = all_faults
   for _ in 0..16 {

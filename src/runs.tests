@@ -61,6 +61,7 @@ test "a client is never failed for what the protocol allows" (
   faults: List<Fault>,
   oddities: List<Oddity>,
 ) {
+  set_time_limit(120s)
   var run = Run(trial_of(file, faults)), client = Client(), requests: List<Action> = [:get(none)]
   for oddity in oddities.first_items(12) {
     match oddity {
