@@ -30,6 +30,17 @@ pub data Assignment { serial: Size, trial: Trial }
 // Returns the same run until it has a verdict, so the request is safe to repeat.
 pub fn Campaign.next(edit self, quota: Size = max_reproductions) -> Assignment fails Refusal {
   claim has_same_findings(self, old self)
+  claim if fails { identical(self, old self) and @reproductions.size >= quota }
+
+  // Asking again leaves a download where it was.
+  claim if (old self).awaits_verdict() {
+    succeeds
+      and identical(self, old self)
+      and result.serial == @serial
+      and @run?.trial() == result.trial
+  } else if succeeds {
+    has_started(old self, result, self) and not @is_replay
+  }
 
   if @run is some(run) and run.verdict is none and not @is_replay {
     return Assignment { serial: @serial, trial: run.trial() }
@@ -50,8 +61,21 @@ fn Campaign.choose_trial(self, quota: Size) -> Trial fails Refusal {
 // Starts a run of the client's own choice. An unfinished run is dropped without a verdict.
 pub fn Campaign.replay(edit self, trial: Trial) -> Assignment {
   claim has_same_findings(self, old self)
+  claim result.trial == trial and has_started(old self, result, self) and @is_replay
 
   @start(trial, is_replay: true)
+}
+
+// Whether a run that the server chose is still open.
+spec fn Campaign.awaits_verdict(self) -> Bool {
+  @run is some(run) and run.verdict is none and not @is_replay
+}
+
+// Whether the campaign is at the start of the trial that the client was told of, with a new ticket.
+spec fn has_started(before: Campaign, assignment: Assignment, after: Campaign) -> Bool {
+  after.serial == before.serial + 1
+    and assignment.serial == after.serial
+    and after.run == Run(assignment.trial)
 }
 
 spec fn has_same_findings(a: Campaign, b: Campaign) -> Bool {
@@ -67,7 +91,15 @@ fn Campaign.start(edit self, trial: Trial, is_replay: Bool) -> Assignment {
 
 pub fn Campaign.answer(edit self, serial: Size, action: Action) -> Answer fails Refusal {
   // A late request from an earlier run can't be held against this one.
-  claim if serial != old @serial { fails and identical(self, old self) }
+  claim fails == (serial != old @serial or old @run is none)
+  claim if fails { identical(self, old self) }
+
+  // The request that the client made is the one that's judged, and the result is kept.
+  claim if succeeds {
+    old @run is some(before) and @run is some(after) and runs.is_fair(before, action, result, after)
+  }
+
+  claim @serial == old @serial and @is_replay == old @is_replay
 
   // A finding is only ever made of the run that the client has just been told it failed.
   claim every finding in @reproductions {

@@ -33,6 +33,9 @@ pub Download is store.Row
 pub fn Download.new(trial: Trial) -> Download {
   claim result.trial == trial and result.faults_sent == 0
   claim result.intact == 0 and result.replaced.is_empty()
+  claim every held: Held {
+    result.could_hold(held) == (held.version == 1 and held.pieces == 0)
+  }
 
   Download { trial }
 }
@@ -42,6 +45,8 @@ pub fn Download.version(self) -> Int { @replaced.size + 1 }
 pub fn Download.attachment(self) -> Attachment { Attachment(@trial.file, @version()) }
 
 pub fn Download.is_complete(self) -> Bool {
+  claim result == @could_hold(Held { version: @version(), pieces: @attachment().pieces })
+
   // Nobody gets the whole file without being sent every fault.
   claim if result { @faults_sent == @trial.faults.size }
 
@@ -90,32 +95,7 @@ fn Download.next_stop(self, attachment: Attachment) -> (Int, Fault?) {
 pub fn Download.reply_to(edit self, held: Held?) -> Reply {
   require if held is some(pieces) { @could_hold(pieces) }
 
-  // The faults come in the trial's order, and none is skipped.
-  claim @trial == old @trial
-  claim match result.fault {
-    some(fault) =>
-      @trial.faults.get(old @faults_sent) == fault and @faults_sent == old @faults_sent + 1
-    none => @faults_sent == old @faults_sent
-  }
-
-  // A client may keep what it had, and may add to that all the whole pieces of this reply.
-  claim every kept: Held {
-    if (old self).could_hold(kept) { @could_hold(kept) }
-  }
-
-  claim @intact_in(result.attachment.version) is some(intact) and result.stop <= intact
-
-  // It may claim no more than that. A new version starts with no pieces.
-  claim every kept: Held {
-    if @could_hold(kept) and not (old self).could_hold(kept) {
-      kept.pieces <= if kept.version == result.attachment.version { result.stop } else { 0 }
-    }
-  }
-
-  claim @version() == old @version() + if result.fault?.kind == :replace { 1 } else { 0 }
-
-  // A reply leaves no gap after what has gone out before.
-  claim 0 <= result.start <= old @intact and result.start <= result.stop <= result.attachment.pieces
+  claim is_next_reply(old self, held, result, self)
 
   attachment = @attachment()
   (stop, fault) = @next_stop(attachment)
@@ -135,4 +115,45 @@ pub fn Download.reply_to(edit self, held: Held?) -> Reply {
   }
 
   Reply { attachment, start, stop, fault }
+}
+
+// Whether `reply` is a right one for a client that has `held`, and `after` counts it as sent.
+pub spec fn is_next_reply(before: Download, held: Held?, reply: Reply, after: Download) -> Bool {
+  reply.attachment == Attachment(before.trial.file, before.replaced.size + 1)
+    and starts_where_asked(reply, held)
+    and 0 <= reply.start <= before.intact
+    and reply.start <= reply.stop <= reply.attachment.pieces
+    and has_next_fault(before, reply, after)
+    and counts_its_pieces(before, reply, after)
+}
+
+// A client that names an old version, or none, gets the latest from its start.
+spec fn starts_where_asked(reply: Reply, held: Held?) -> Bool {
+  if reply.fault is some(fault) and fault.stage is :opening | :resume {
+    return reply.start == reply.stop
+  }
+
+  reply.start
+    == if held is some(it) and it.version == reply.attachment.version { it.pieces } else { 0 }
+}
+
+// The faults come in the trial's order, none is skipped, and only a replacement brings a version.
+spec fn has_next_fault(before: Download, reply: Reply, after: Download) -> Bool {
+  after.trial == before.trial
+    and after.version() == before.version() + (if reply.fault?.kind == :replace { 1 } else { 0 })
+    and match reply.fault {
+      some(fault) => before.trial.faults.get(before.faults_sent) == fault
+        and after.faults_sent == before.faults_sent + 1
+      none => after.faults_sent == before.faults_sent
+    }
+}
+
+// A client may keep what it had, and add to that the whole pieces of this reply, but no more. A new
+// version starts with no pieces.
+spec fn counts_its_pieces(before: Download, reply: Reply, after: Download) -> Bool {
+  every kept: Held {
+    is_in_reply = kept.version == reply.attachment.version and kept.pieces <= reply.stop
+    is_new_and_empty = kept.version == after.version() and kept.pieces == 0
+    after.could_hold(kept) == (before.could_hold(kept) or is_in_reply or is_new_and_empty)
+  }
 }

@@ -22,7 +22,7 @@ pub type Run { pub readonly download: Download, pub readonly verdict: Verdict? =
 pub Run is store.Row
 
 pub fn Run.new(trial: Trial) -> Run {
-  claim result.download.trial == trial and result.verdict is none
+  claim result.download == Download(trial) and result.verdict is none
 
   Run { download: Download(trial) }
 }
@@ -41,22 +41,7 @@ pub type Action = get(Held?) | done(Checksum) | give_up
 pub type Answer = reply(Reply) | verdict(Verdict)
 
 pub fn Run.answer(edit self, action: Action) -> Answer {
-  claim @download.trial == old @download.trial
-
-  // A verdict is final, and it's the answer to every later request.
-  claim if old @verdict is not none { identical(self, old self) }
-  claim match result {
-    :reply(_) => @verdict is none
-    :verdict(verdict) => @verdict == verdict
-  }
-
-  // A client is failed exactly when it does something that the protocol forbids.
-  claim if old @verdict is none { @has_failed() == not is_allowed(old @download, action) }
-
-  // It passes exactly when it has been sent the latest version, and gives that one's checksum.
-  claim if old @verdict is none {
-    @has_passed() == (action is :done(_) and is_allowed(old @download, action))
-  }
+  claim is_fair(old self, action, result, self)
 
   if @verdict is some(verdict) { return :verdict(verdict) }
   verdict: Verdict = match action {
@@ -69,6 +54,25 @@ pub fn Run.answer(edit self, action: Action) -> Answer {
 
   @verdict = verdict
   :verdict(verdict)
+}
+
+// Whether `answer` is a fair one to `action`, which took a run from `before` to `after`.
+pub spec fn is_fair(before: Run, action: Action, answer: Answer, after: Run) -> Bool {
+  // A verdict is final, and it's the answer to every later request.
+  if before.verdict is some(verdict) {
+    return answer == :verdict(verdict) and identical(after, before)
+  }
+
+  allowed = is_allowed(before.download, action)
+  match answer {
+    :reply(reply) => allowed
+      and after.verdict is none
+      and action is :get(held)
+      and downloads.is_next_reply(before.download, held, reply, after.download)
+    :verdict(verdict) => after.verdict == verdict
+      and after.download == before.download
+      and if verdict is :passed { allowed and action is :done(_) } else { not allowed }
+  }
 }
 
 // The rules in PROTOCOL.md.
