@@ -101,6 +101,63 @@ test "a careful client passes a trial with every kind of fault, and a careless o
   })
 }
 
+// File 819 is replaced at every stage, and these many pieces of its six versions go out whole.
+const sent_of_each_version: List<Int> = [0, 1, 3, 3, 4, 5]
+
+// Downloads that trial up to the point of sending DONE. Returns the ticket and the client.
+fn fetch_six_versions() -> (Text, Client) {
+  ticket = replay(join(), 819_13_23_33_43_53)
+  var client = Client()
+  while not client.is_done() { expect take_step(edit client, ticket) is none }
+  (ticket, client)
+}
+
+test "a client may name any version, however old, with any count of pieces that it was sent" {
+  with_server(() => {
+    (ticket, client) = fetch_six_versions()
+    for at, sent in sent_of_each_version {
+      for count in 0..=sent {
+        reply = ask("late", "GET {ticket} {at + 1} {count}\r")
+        first = if at + 1 == 6 { count } else { 0 }
+        expect reply.starts_with("FILE 6 ") and reply.ends_with("END")
+        for index in 0..5 { expect reply.contains("PIECE {index} ") == (index >= first) }
+      }
+    }
+
+    expect finish(ticket, client) == "PASS"
+  })
+}
+
+test "a client that claims one piece more than it was sent of any version is failed" {
+  with_server(() => {
+    (ticket, _) = fetch_six_versions()
+    version = each(1..=6)
+    sent = sent_of_each_version[version - 1]
+    asked = "asked to resume version {version} at piece {sent + 1}"
+    expect ask("client", "GET {ticket} {version} {sent + 1}")
+      == "FAIL skipped_piece {asked}, but piece {sent} hadn't been sent intact"
+  })
+}
+
+test "a client that names a version just outside those offered is failed" {
+  with_server(() => {
+    (ticket, _) = fetch_six_versions()
+    version = each(0, 7)
+    expect ask("client", "GET {ticket} {version} 0")
+      == "FAIL unknown_version asked to resume version {version}, which was never offered"
+  })
+}
+
+test "a checksum that's wrong by one bit fails, and the right one can't mend that" {
+  with_server(() => {
+    (ticket, client) = fetch_six_versions()
+    var checksum = client.checksum()
+    checksum[each(0, 16, 31)] ^= 1
+    verdict = ask("client", "DONE {ticket} {codec.hex(checksum)}")
+    expect verdict.starts_with("FAIL wrong_checksum ") and finish(ticket, client) == verdict
+  })
+}
+
 test "a cut or a replacement closes the connection, and other faults leave it open" {
   with_server(() => {
     (number, closes) = each((819_21, true), (819_22, false), (819_23, true), (819_24, false))

@@ -54,6 +54,8 @@ pub fn trial_line(key: Str, assignment: Assignment) -> Text {
 }
 
 pub fn verdict_line(verdict: Verdict) -> Text {
+  claim if verdict is :passed { result == "PASS" } else { result.starts_with("FAIL ") }
+
   match verdict {
     :passed => "PASS"
     :failed(mistake) => "FAIL {describe(mistake)}"

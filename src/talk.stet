@@ -25,6 +25,14 @@ pub const options: listener.Options = listener.Options {
 }
 
 pub fn handle_connection(edit connection: listener.Connection) {
+  claim before respond(request, _) {
+    last protocol.parse returned some(parsed) and parsed == request
+  }
+
+  claim before frames.write(reply, _) {
+    last respond returned :download(planned) and planned == reply
+  }
+
   loop {
     connection.mark_idle()  // A shutdown doesn't wait for a connection that is between requests.
     line = connection.read_line(max_line_size)
@@ -55,6 +63,25 @@ type Response = lines(Text) | download(Reply)
 
 // `source` stands for the client's address.
 fn respond(request: Request, source: u64) -> Response {
+  // Nothing is judged but what the client sent.
+  claim before Campaign.answer(_, serial, action) {
+    request is :act(ticket, sent) and serial == ticket.serial and action == sent
+  }
+
+  claim before Campaign.replay(_, trial) {
+    request is :replay(_, number) and trials.from_number(number) == trial
+  }
+
+  // The client is told what the judge answered.
+  claim if succeeds and request is :act(_, _) {
+    any Campaign.answer(_, _, _) returned answer {
+      match answer {
+        :reply(reply) => result == :download(reply)
+        :verdict(verdict) => result == :lines(protocol.verdict_line(verdict))
+      }
+    }
+  }
+
   match request {
     :join => {
       if not rate.spend(joins, "{source}", 1) { fail Refusal.too_many }
