@@ -47,8 +47,18 @@ pub fn Attachment.size(self) -> Int { (@pieces - 1) * @piece_size + @last_piece_
 pub fn Attachment.piece(self, index: Int) -> List<u8> {
   require 0 <= index < @pieces
 
+  claim result == published_piece(self, index)
+
   var rng = generator(@file, :piece, @version, index)
   rng.bytes(if index == @pieces - 1 { @last_piece_size } else { @piece_size })
+}
+
+// The bytes that partners have been sent so far. There are too many for a test to pin them all, so
+// this spells out their seed without `generator` or Purpose. Never edit it to match the code.
+spec fn published_piece(attachment: Attachment, index: Int) -> [u8] {
+  Attachment { file, version, pieces, piece_size, last_piece_size, .. } = attachment
+  var rng = random.stream(i128(version) * 10_000 + 1000 + file, index)
+  rng.bytes(if index + 1 < pieces { piece_size } else { last_piece_size })
 }
 
 // A SHA-256 hash.

@@ -157,3 +157,16 @@ spec fn counts_its_pieces(before: Download, reply: Reply, after: Download) -> Bo
     after.could_hold(kept) == (before.could_hold(kept) or is_in_reply or is_new_and_empty)
   }
 }
+
+// Whatever two clients ask for, their replies differ only in where they start, and their downloads
+// stay in step. Nothing calls this. It's here to be proved.
+pub fn requests_change_only_the_start(download: Download, one: Held?, other: Held?) -> Bool {
+  require if one is some(held) { download.could_hold(held) }
+  require if other is some(held) { download.could_hold(held) }
+
+  claim result
+
+  var first = download, second = download
+  (first_reply, second_reply) = (first.reply_to(one), second.reply_to(other))
+  first == second and first_reply == Reply { ..second_reply, start: first_reply.start }
+}

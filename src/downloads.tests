@@ -1,3 +1,5 @@
+import codec
+import sha256
 import sim
 import ./helpers { all_sequences, numbered, trial_of }
 import ./trials { FileNumber }
@@ -44,6 +46,17 @@ test "every trial ends, after exactly its own faults" {
 
     expect download.is_complete() and suffered == faults
   }
+}
+
+// If this fails, the trial numbers that partners have kept no longer mean the same replies.
+test "the replies of every sequence of faults never change" {
+  var hash = sha256.Sha256.new()
+  for index, faults in all_sequences() {
+    hash.add(replies(Trial { file: 100 + index % 900, faults }.number()).join("\n"))
+  }
+
+  expect codec.hex(hash.digest())
+    == "ed4929cf1805bc8e886f21b1b2951b26a9352e649d2ae74f2c0862765dd53927"
 }
 
 test "what a client asks for doesn't change the files or the faults" (

@@ -2,7 +2,7 @@ import codec
 import sha256
 import ./clients { Client }
 import ./downloads { Download }
-import ./helpers { bytes_of, numbered }
+import ./helpers { bytes_of, numbered, trial_of }
 import ./trials { Fault, FileNumber, Trial, all_faults }
 
 // The first word or two of each frame in a trial's first reply, and what becomes of the connection.
@@ -62,4 +62,37 @@ test "the bytes of a fault never change" {
 
   expect codec.hex(hash.digest())
     == "5947e5bf6650bf66f74afd631960bfbd8b959499491700db10227a24fb1be9cc"
+}
+
+test "the bytes of a fault never change, whichever replacements come before it" {
+  var replacements: List<List<Fault>> = [[]], hash = sha256.Sha256.new()
+  for fault in all_faults.filter(fault => fault.kind is :replace) {
+    replacements.append(replacements.map(faults => faults + [fault]))
+  }
+
+  for faults in replacements {
+    for fault in all_faults {
+      var download = Download(trial_of(819, faults + [fault]))
+      while not download.is_complete() { hash.add(bytes_of(download.reply_to(none))) }
+    }
+  }
+
+  expect replacements.size == 32
+  expect codec.hex(hash.digest())
+    == "101108c749916818fb706105f371dfe07c62896123e6dcac20ee57a31eee0cd7"
+}
+
+// Each file takes its turn with the faults, so every fault meets every version on many files.
+test "the bytes of a fault never change, in any version of any file" {
+  var hash = sha256.Sha256.new()
+  for file in 100..=999 {
+    for version in 1..=6 {
+      fault = all_faults[(file / 2 + version * 3) % all_faults.size]
+      attachment = Attachment(file, version)
+      hash.add(bytes_of(Reply { attachment, start: 1, stop: 1, fault }))
+    }
+  }
+
+  expect codec.hex(hash.digest())
+    == "a61f84c2baff63ebc47efe13ca6b7462e54fd8c7b6903ddc8786166635d51852"
 }

@@ -17,6 +17,13 @@ test "every trial reads back from its number, which a float can hold" {
   }
 }
 
+test "every file's number stands for that file" {
+  for file in 100..=999 {
+    expect numbered(file).file == file and numbered(file * 100 + 54).file == file
+    expect numbered(file).number() == file
+  }
+}
+
 test "no trial has two numbers" (number: Int) {
   if from_number(number) is some(trial) { expect trial.number() == number }
 }
