@@ -3,7 +3,7 @@ import server/store
 import ./coverage { Coverage }
 import ./findings { Finding }
 import ./runs { Action, Answer, Run }
-import ./trials { Trial }
+import ./trials { Fault, Trial, all_faults }
 
 const max_reproductions = 200
 
@@ -22,14 +22,19 @@ pub type Campaign {
 
 pub Campaign is store.Row
 
-pub fn Campaign.new() -> Campaign { Campaign {} }
+pub fn Campaign.new() -> Campaign {
+  claim result.run is none and result.shrinking is none and result.reproductions.is_empty()
+  claim every fault: Fault { result.is_untested(fault) }
+
+  Campaign {}
+}
 
 // A run that a client has been given.
 pub data Assignment { serial: Size, trial: Trial }
 
 // Returns the same run until it has a verdict, so the request is safe to repeat.
 pub fn Campaign.next(edit self, quota: Size = max_reproductions) -> Assignment fails Refusal {
-  claim has_same_findings(self, old self)
+  claim has_same_results(self, old self)
   claim if fails { identical(self, old self) and @reproductions.size >= quota }
 
   // Asking again leaves a download where it was.
@@ -40,6 +45,13 @@ pub fn Campaign.next(edit self, quota: Size = max_reproductions) -> Assignment f
       and @run?.trial() == result.trial
   } else if succeeds {
     has_started(old self, result, self) and not @is_replay
+  }
+
+  // Unless a failure is being shrunk, a new trial has an untested pair while there is one.
+  claim if succeeds and not (old self).awaits_verdict() and @shrinking is none {
+    if any fault in all_faults { @is_untested(fault) } {
+      any fault in result.trial.faults { @is_untested(fault) }
+    }
   }
 
   if @run is some(run) and run.verdict is none and not @is_replay {
@@ -60,7 +72,7 @@ fn Campaign.choose_trial(self, quota: Size) -> Trial fails Refusal {
 
 // Starts a run of the client's own choice. An unfinished run is dropped without a verdict.
 pub fn Campaign.replay(edit self, trial: Trial) -> Assignment {
-  claim has_same_findings(self, old self)
+  claim has_same_results(self, old self)
   claim result.trial == trial and has_started(old self, result, self) and @is_replay
 
   @start(trial, is_replay: true)
@@ -78,8 +90,20 @@ spec fn has_started(before: Campaign, assignment: Assignment, after: Campaign) -
     and after.run == Run(assignment.trial)
 }
 
-spec fn has_same_findings(a: Campaign, b: Campaign) -> Bool {
-  identical(a.shrinking, b.shrinking) and identical(a.reproductions, b.reproductions)
+spec fn has_same_results(a: Campaign, b: Campaign) -> Bool {
+  identical(a.coverage, b.coverage)
+    and identical(a.shrinking, b.shrinking)
+    and identical(a.reproductions, b.reproductions)
+}
+
+// Whether a reproduction has exactly these faults.
+pub spec fn Campaign.reproduces(self, faults: [Fault]) -> Bool {
+  any finding in @reproductions { finding.run.download.trial.faults == faults }
+}
+
+// Whether the client has neither passed a trial with this fault nor failed on it alone.
+pub spec fn Campaign.is_untested(self, fault: Fault) -> Bool {
+  @coverage.passes(fault) == 0 and not @reproduces([fault])
 }
 
 fn Campaign.start(edit self, trial: Trial, is_replay: Bool) -> Assignment {
@@ -100,6 +124,14 @@ pub fn Campaign.answer(edit self, serial: Size, action: Action) -> Answer fails 
   }
 
   claim @serial == old @serial and @is_replay == old @is_replay
+
+  // The campaign learns from each run that it chose, as that gets its verdict, and from nothing
+  // else.
+  claim if (old self).awaits_verdict() and @run is some(run) and run.verdict is not none {
+    coverage.is_credited(old @coverage, run, @coverage)
+  } else {
+    has_same_results(self, old self)
+  }
 
   // A finding is only ever made of the run that the client has just been told it failed.
   claim every finding in @reproductions {

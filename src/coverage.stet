@@ -10,13 +10,32 @@ pub type Coverage { passes_by_code: Map<Int, Size> = Map() }
 
 pub Coverage is store.Row
 
-pub fn Coverage.new() -> Coverage { Coverage {} }
+pub fn Coverage.new() -> Coverage {
+  claim every fault: Fault { result.passes(fault) == 0 }
+
+  Coverage {}
+}
 
 pub fn Coverage.passes(self, fault: Fault) -> Size { @passes_by_code.get(fault.code()) else 0 }
 
 pub fn Coverage.record(edit self, run: Run) {
+  claim is_credited(old self, run, self)
+
   if not run.has_passed() { return }
   for fault in run.faults_sent() { @passes_by_code[fault.code()] = @passes(fault) + 1 }
+}
+
+// A pair has been passed just when it had been before, or this run passed a trial that had it.
+pub spec fn is_credited(before: Coverage, run: Run, after: Coverage) -> Bool {
+  every fault: Fault {
+    (after.passes(fault) > 0)
+      == (before.passes(fault) > 0 or (run.has_passed() and run.download.trial.faults.has(fault)))
+  }
+}
+
+// Whether the client has neither passed with this fault nor failed on it alone.
+pub spec fn Coverage.is_untested(self, fault: Fault, known_failures: [List<Fault>]) -> Bool {
+  @passes(fault) == 0 and not known_failures.has([fault])
 }
 
 // Fills a trial with the least tested faults. The seed picks the file and breaks ties, so once
@@ -25,20 +44,43 @@ pub fn Coverage.record(edit self, run: Run) {
 // It avoids every combination of faults in `known_failures`, which would only find the same bug
 // again and hide the others.
 pub fn Coverage.choose(self, seed: Int, known_failures: [List<Fault>] = []) -> Trial {
+  proved require every known in known_failures { trials.is_in_order(known) }
+
+  claim if any fault in all_faults { @is_untested(fault, known_failures) } {
+    any fault in result.faults { @is_untested(fault, known_failures) }
+  }
+
   var rng = random.new(seed), ranked = all_faults, chosen = List<Fault>()
   file = rng.between(100, 999)
   rng.shuffle(edit ranked)
   ranked.sort_by(fault => @passes(fault))
 
-  for fault in ranked {
+  // The first pair to be chosen is an untested one, if there is any.
+  spec has_untested = any fault in ranked { @is_untested(fault, known_failures) }
+  prove every fault in all_faults { ranked.has(fault) }
+  for at, fault in ranked {
+    invariant every i in 0..at {
+      not @is_untested(ranked[i], known_failures) or chosen.size > 0
+    }
+
+    invariant if has_untested and chosen.size > 0 { @is_untested(chosen[0], known_failures) }
+
+    prove if has_untested and chosen.is_empty() { @passes(fault) == 0 }
     if chosen.size == max_faults { break }
     if not known_failures.any(known => completes(known, chosen, fault)) { chosen.push(fault) }
   }
 
-  Trial { file, faults: all_faults.filter(fault => chosen.has(fault)) }
+  faults = all_faults.filter(fault => chosen.has(fault))
+  prove if has_untested { chosen.size > 0 and all_faults.has(chosen[0]) }
+  prove if has_untested { faults.has(chosen[0]) }
+  Trial { file, faults }
 }
 
 // Whether `fault` is the one part of `combination` that isn't chosen yet.
 fn completes(combination: [Fault], chosen: [Fault], fault: Fault) -> Bool {
+  claim if chosen.is_empty() and trials.is_in_order(combination) {
+    result == (combination == [fault])
+  }
+
   combination.has(fault) and combination.all(part => part == fault or chosen.has(part))
 }

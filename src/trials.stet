@@ -24,6 +24,8 @@ pub fn Fault.label(self) -> Text { "{@kind.name}@{@stage.name}" }
 pub const all_faults: List<Fault> =
   Stage.all.flat_map(stage => Kind.all.map(kind => Fault { kind, stage }))
 
+claim every fault: Fault { all_faults.has(fault) }
+
 // With more, a trial's number wouldn't be exact in a client that reads numbers as floats.
 pub const max_faults = 6
 
