@@ -47,6 +47,10 @@ pub fn Campaign.next(edit self, quota: Size = max_reproductions) -> Assignment f
     has_started(old self, result, self) and not @is_replay
   }
 
+  claim if not (old self).awaits_verdict() and @shrinking is some(finding) {
+    succeeds and finding.is_candidate(result.trial)
+  }
+
   // Unless a failure is being shrunk, a new trial has an untested pair while there is one.
   claim if succeeds and not (old self).awaits_verdict() and @shrinking is none {
     if any fault in all_faults { @is_untested(fault) } {
@@ -128,7 +132,7 @@ pub fn Campaign.answer(edit self, serial: Size, action: Action) -> Answer fails 
   // The campaign learns from each run that it chose, as that gets its verdict, and from nothing
   // else.
   claim if (old self).awaits_verdict() and @run is some(run) and run.verdict is not none {
-    coverage.is_credited(old @coverage, run, @coverage)
+    coverage.is_credited(old @coverage, run, @coverage) and has_searched(old self, run, self)
   } else {
     has_same_results(self, old self)
   }
@@ -149,6 +153,24 @@ pub fn Campaign.answer(edit self, serial: Size, action: Action) -> Answer fails 
   if was_open and answer is :verdict(_) and not @is_replay { @learn_from(run) }
   @run = run
   answer
+}
+
+// Whether the run has taken the search for a reproduction one step on. No failure is forgotten, no
+// reproduction is lost or made up, and a search that's over doesn't linger.
+spec fn has_searched(before: Campaign, run: Run, after: Campaign) -> Bool {
+  keeps_reproductions = after.reproductions == before.reproductions
+  if after.shrinking is some(finding) {
+    return findings.follows(before.shrinking, run, finding)
+      and finding.next_candidate() is not none
+      and keeps_reproductions
+  }
+
+  latest_failure: Run? = if run.has_failed() { run } else { before.shrinking?.run }
+  smallest = latest_failure else return keeps_reproductions
+  if before.reproduces(smallest.trial().faults) { return keeps_reproductions }
+  after.reproductions.last() is some(added)
+    and after.reproductions == before.reproductions + [added]
+    and findings.follows(before.shrinking, run, added)
 }
 
 spec fn is_known(campaign: Campaign, run: Run) -> Bool {

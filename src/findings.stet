@@ -17,13 +17,20 @@ pub fn Finding.new(run: Run) -> Finding {
   proved require run.has_failed()
 
   claim identical(result.run, run) and result.passed.is_empty()
+  claim result.found_in == run.download.trial
 
   Finding { found_in: run.trial(), run }
 }
 
-pub fn Finding.trial(self) -> Trial { @run.trial() }
+pub fn Finding.trial(self) -> Trial {
+  claim result == @run.download.trial
+
+  @run.trial()
+}
 
 pub fn Finding.mistake(self) -> Mistake {
+  claim @run.verdict is some(:failed(mistake)) and result == mistake
+
   some(:failed(mistake)) = @run.verdict else panic("a finding's run has failed")
   mistake
 }
@@ -51,12 +58,33 @@ pub fn Finding.is_minimal(self) -> Bool {
   every position in 0..@trial().faults.size { @passed.has(without(@trial(), position)) }
 }
 
+// The same in a partner's words, which don't rest on `without`.
+pub proof fn every_fault_is_needed(finding: Finding, left_out: Fault) {
+  require finding.is_minimal() and finding.trial().faults.has(left_out)
+
+  claim any smaller in finding.passed {
+    is_part_of(smaller, finding.trial())
+      and smaller.faults.size == finding.trial().faults.size - 1
+      and not smaller.faults.has(left_out)
+  }
+
+  if finding.trial().faults.find(left_out) is some(position) {
+    spec smaller = without(finding.trial(), position)
+    prove finding.passed.has(smaller)
+    prove not smaller.faults.has(left_out)
+    prove is_part_of(smaller, finding.trial())
+  }
+}
+
+// Whether `part` has the same file as `whole`, and no fault that `whole` lacks.
+spec fn is_part_of(part: Trial, whole: Trial) -> Bool {
+  part.file == whole.file and every fault in part.faults { whole.faults.has(fault) }
+}
+
 // The smaller trial to run next, or none when the search is over.
 pub fn Finding.next_candidate(self) -> Trial? {
   claim if result is none { @is_minimal() }
-  claim if result is some(candidate) {
-    candidate.faults.size < @trial().faults.size and not @passed.has(candidate)
-  }
+  claim if result is some(candidate) { @is_candidate(candidate) }
 
   // Shortcuts come first: the last fault sent, all the faults sent, and then each half.
   trial = @trial()
@@ -75,11 +103,39 @@ pub fn Finding.next_candidate(self) -> Trial? {
   none
 }
 
+// This is why a search ends. Whether the client passes or fails a candidate, that trial is never
+// one again, and a trial has at most 63 smaller parts.
+pub spec fn Finding.is_candidate(self, trial: Trial) -> Bool {
+  is_part_of(trial, @trial())
+    and trial.faults.size < @trial().faults.size
+    and not @passed.has(trial)
+}
+
 // Takes in the run of a candidate. Any failure will do, even for another reason than the first.
 pub fn Finding.record(edit self, run: Run) {
-  claim identical(@run, if run.has_failed() { run } else { old @run })
-  claim @passed == if run.has_passed() { old @passed + [run.trial()] } else { old @passed }
+  claim follows(old self, run, self)
+
+  // The search only ever narrows.
+  claim if run.verdict is not none and (old self).is_candidate(run.trial()) {
+    every trial: Trial {
+      if @is_candidate(trial) { (old self).is_candidate(trial) and trial != run.trial() }
+    }
+  }
 
   if run.has_failed() { @run = run }
   if run.has_passed() { @passed.push(run.trial()) }
+}
+
+// Whether `after` is what a search becomes with this run. With no search under way, a failure
+// starts one.
+pub spec fn follows(before: Finding?, run: Run, after: Finding) -> Bool {
+  earlier = before
+    else return run.has_failed()
+      and after.run == run
+      and after.found_in == run.trial()
+      and after.passed.is_empty()
+  after.found_in == earlier.found_in
+    and after.run == (if run.has_failed() { run } else { earlier.run })
+    and after.passed
+      == if run.has_passed() { earlier.passed + [run.trial()] } else { earlier.passed }
 }
