@@ -1,21 +1,5 @@
-import ./helpers { numbered, trial_of }
+import ./helpers { finish, numbered, trial_of }
 import ./trials { Fault, all_faults }
-
-// Plays the campaign's current run to a pass or a failure.
-fn Campaign.finish(edit self, passes: Bool) {
-  loop {
-    download = (@run else panic("no run was started")).download
-    action: Action = if not download.is_complete() {
-      :get(none)
-    } else if passes {
-      :done(download.attachment().checksum())
-    } else {
-      :give_up
-    }
-
-    if @answer(@serial, action) is :verdict(_) { return }
-  }
-}
 
 fn Campaign.total_passes(self) -> Int { all_faults.sum(fault => @coverage.passes(fault)) }
 
@@ -25,7 +9,7 @@ test "the next trial stays the same until it has a verdict" {
   _ = campaign.answer(first.serial, :get(none))
   expect campaign.next() == first
 
-  campaign.finish(passes: true)
+  finish(edit campaign, passes: true)
   second = campaign.next()
   expect second.serial == 2 and not second.trial.faults.any(fault => first.trial.faults.has(fault))
 }
@@ -33,15 +17,15 @@ test "the next trial stays the same until it has a verdict" {
 test "a verdict that's asked for again is counted once" {
   var campaign = Campaign()
   _ = campaign.next()
-  campaign.finish(passes: true)
-  campaign.finish(passes: true)
+  finish(edit campaign, passes: true)
+  finish(edit campaign, passes: true)
   expect campaign.total_passes() == 6
 }
 
 test "a replay teaches the campaign nothing" {
   var campaign = Campaign()
   _ = campaign.replay(numbered(819_11))
-  campaign.finish(passes: each(true, false))
+  finish(edit campaign, passes: each(true, false))
   expect campaign.total_passes() == 0 and campaign.next().trial.faults.size == 6
 }
 
@@ -50,7 +34,7 @@ test "a replay teaches the campaign nothing" {
 fn Campaign.take_turn(edit self, bugs: [List<Fault>]) -> (Trial, Bool) {
   trial = @next().trial
   passes = not bugs.any(bug => bug.all(fault => trial.faults.has(fault)))
-  @finish(passes)
+  finish(edit self, passes)
   (trial, passes)
 }
 
@@ -85,7 +69,7 @@ test "a candidate that's dropped for a replay is given again, and isn't reported
   (failed, _) = campaign.take_turn([[]])
   candidate = campaign.next().trial
   _ = campaign.replay(candidate)
-  campaign.finish(passes: false)
+  finish(edit campaign, passes: false)
 
   expect campaign.next().trial == candidate
   expect campaign.shrinking?.trial() == failed and campaign.reproductions.is_empty()
@@ -114,7 +98,7 @@ test "a campaign stops choosing trials at its quota of reproductions" {
   var campaign = Campaign()
   while campaign.reproductions.size < 2 {
     trial = campaign.next(quota: 2).trial
-    campaign.finish(passes: trial.faults.size < 3)
+    finish(edit campaign, passes: trial.faults.size < 3)
   }
 
   expect campaign.next(quota: 2) fails :full

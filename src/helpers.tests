@@ -1,4 +1,5 @@
 // Helpers that several files' tests share.
+import ./campaigns { Campaign }
 import ./clients { Client }
 import ./downloads { Held, Reply }
 import ./frames
@@ -45,4 +46,20 @@ pub fn judged(trial: Trial, passes: Bool) -> Run {
   while not run.download.is_complete() { _ = run.answer(:get(none)) }
   _ = run.answer(if passes { :done(run.download.attachment().checksum()) } else { :give_up })
   run
+}
+
+// Plays the campaign's current run to a pass or a failure.
+pub fn finish(edit campaign: Campaign, passes: Bool) {
+  loop {
+    download = (campaign.run else panic("no run was started")).download
+    action: Action = if not download.is_complete() {
+      :get(none)
+    } else if passes {
+      :done(download.attachment().checksum())
+    } else {
+      :give_up
+    }
+
+    if campaign.answer(campaign.serial, action) is :verdict(_) { return }
+  }
 }

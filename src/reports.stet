@@ -1,5 +1,6 @@
 // The reply to REPORT: what a campaign has shown so far.
 import ./campaigns { Campaign }
+import ./findings { Finding }
 import ./protocol
 import ./trials { Fault, all_faults }
 
@@ -11,6 +12,9 @@ fn has_reproduction(campaign: Campaign, faults: [Fault]) -> Bool {
 
 // A fault may break a client on one file and not on another, so a failure outranks a pass.
 fn result_of(campaign: Campaign, fault: Fault) -> PairResult {
+  claim (result is :failed) == campaign.reproduces([fault])
+  claim (result is :untested) == campaign.is_untested(fault)
+
   if has_reproduction(campaign, [fault]) { return :failed }
   if campaign.coverage.passes(fault) > 0 { :passed } else { :untested }
 }
@@ -18,6 +22,12 @@ fn result_of(campaign: Campaign, fault: Fault) -> PairResult {
 type Status = exploring | shrinking | blocked | covered
 
 fn status_of(campaign: Campaign) -> Status {
+  claim (result is :shrinking) == (campaign.shrinking is not none)
+  claim (result is :blocked) == (campaign.shrinking is none and campaign.reproduces([]))
+  claim if result is :exploring | :covered {
+    (result is :exploring) == any fault in all_faults { campaign.is_untested(fault) }
+  }
+
   if campaign.shrinking is not none { return :shrinking }
   if has_reproduction(campaign, []) { return :blocked }
   if all_faults.any(fault => result_of(campaign, fault) is :untested) {
@@ -27,19 +37,32 @@ fn status_of(campaign: Campaign) -> Status {
   }
 }
 
-pub fn report(campaign: Campaign) -> Text {
-  var lines: List<Text> = ["STATUS {status_of(campaign).name}"]
-  for fault in all_faults {
-    lines.push("PAIR {fault.label()} {result_of(campaign, fault).name}")
-  }
+fn status_line(status: Status) -> Text { "STATUS {status.name}" }
 
-  for finding in campaign.reproductions {
-    trial = "{finding.trial().number()} {finding.trial().faults_label()}"
-    lines.push(
-      "REPRODUCTION {trial} {finding.found_in.number()} {protocol.describe(finding.mistake())}"
-    )
-  }
+fn pair_line(fault: Fault, outcome: PairResult) -> Text { "PAIR {fault.label()} {outcome.name}" }
 
-  lines.push("END")
-  lines.join("\n")
+fn reproduction_line(finding: Finding) -> Text {
+  trial = "{finding.trial().number()} {finding.trial().faults_label()}"
+  "REPRODUCTION {trial} {finding.found_in.number()} {protocol.describe(finding.mistake())}"
 }
+
+fn report_lines(campaign: Campaign) -> List<Text> {
+  // There's a line for each pair and each reproduction, and for nothing else.
+  claim result.size == 1 + all_faults.size + campaign.reproductions.size + 1
+  claim result[0] == status_line(status_of(campaign)) and result.last() == "END"
+  claim every at, fault in all_faults {
+    result[1 + at] == pair_line(fault, result_of(campaign, fault))
+  }
+
+  claim every at, finding in campaign.reproductions {
+    result[1 + all_faults.size + at] == reproduction_line(finding)
+  }
+
+  var lines: List<Text> = [status_line(status_of(campaign))]
+  for fault in all_faults { lines.push(pair_line(fault, result_of(campaign, fault))) }
+  for finding in campaign.reproductions { lines.push(reproduction_line(finding)) }
+  lines.push("END")
+  lines
+}
+
+pub fn report(campaign: Campaign) -> Text { report_lines(campaign).join("\n") }

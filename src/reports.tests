@@ -1,0 +1,105 @@
+// These read a report as a partner would, and hold it against the partner's own diary of verdicts.
+import ./helpers { finish, numbered }
+import ./trials { Trial }
+
+type Partner {
+  campaign: Campaign = Campaign(),
+  passed: List<Trial> = [],
+  failed: List<Trial> = [],
+  reported: List<Text> = [],  // the REPRODUCTION lines of the latest report
+}
+
+// Runs the next trial, with a client that passes or fails it as `passes` says.
+fn Partner.take_turn(edit self, passes: fn(Trial) -> Bool) {
+  trial = numbered(@campaign.next().trial.number())
+  has_passed = passes(trial)
+  finish(edit @campaign, has_passed)
+  if has_passed { @passed.push(trial) } else { @failed.push(trial) }
+  @check_report()
+}
+
+fn Partner.lines(self, prefix: Str) -> List<Text> {
+  report(@campaign).lines().filter(line => line.starts_with(prefix)).map(line => copy line)
+}
+
+fn Partner.check_report(edit self) {
+  reported = @lines("REPRODUCTION ")
+  expect reported.first_items(@reported.size) == @reported
+  @reported = reported
+
+  reproduced = reported.map(line => @check_reproduction(line))
+  pairs = all_faults.map(fault => {
+    outcome = if reproduced.has([fault]) {
+      "failed"
+    } else if @passed.any(trial => trial.faults.has(fault)) {
+      "passed"
+    } else {
+      "untested"
+    }
+
+    "PAIR {fault.kind.name}@{fault.stage.name} {outcome}"
+  })
+
+  status = if @campaign.shrinking is not none {
+    "shrinking"
+  } else if reproduced.has([]) {
+    "blocked"
+  } else if pairs.any(line => line.ends_with(" untested")) {
+    "exploring"
+  } else {
+    "covered"
+  }
+
+  expect report(@campaign)
+    == "STATUS {status}\n{pairs.join("\n")}\n{reported.map(line => "{line}\n").join("")}END"
+}
+
+// Returns the faults of the line's trial.
+fn Partner.check_reproduction(self, line: Str) -> List<Fault> {
+  [_, number, faults, original, "gave_up", ..] = line.words().list() else panic("bad line: {line}")
+  (trial, found_in) = (trial_named(number), trial_named(original))
+  expect @failed.has(trial) and @failed.has(found_in) and faults == trial.faults_label()
+  expect trial.file == found_in.file and trial.faults.all(fault => found_in.faults.has(fault))
+  for left_out in trial.faults {
+    expect @passed.has(Trial { ..trial, faults: trial.faults.filter(fault => fault != left_out) })
+  }
+
+  trial.faults
+}
+
+fn trial_named(word: Str) -> Trial { numbered(word.to_int() else panic("{word} isn't a number")) }
+
+fn has_faults_of(trial: Trial, number: Int) -> Bool {
+  numbered(number).faults.all(fault => trial.faults.has(fault))
+}
+
+test "every reproduction is listed, and only a fault that fails alone is a failed pair" {
+  var partner = Partner {}
+  for _ in 0..100 {
+    partner.take_turn(
+      trial => not [819_22, 819_41, 819_21_53].any(bug => has_faults_of(trial, bug))
+    )
+  }
+
+  expect partner.reported.map(line => copy line.words().list()[2]).sorted()
+    == ["cut@first,replace@last", "cut@resume", "damage@first"]
+  expect partner.lines("PAIR ").filter(line => not line.ends_with(" passed"))
+    == ["PAIR damage@first failed", "PAIR cut@resume failed"]
+  expect partner.lines("STATUS ") == ["STATUS covered"]
+}
+
+test "a pair that has been passed is failed once it has a reproduction of its own" {
+  var partner = Partner {}
+  for _ in 0..4 { partner.take_turn(_ => true) }
+  expect partner.lines("PAIR cut@last") == ["PAIR cut@last passed"]
+
+  for _ in 0..12 { partner.take_turn(trial => not has_faults_of(trial, 819_51)) }
+  expect partner.lines("PAIR cut@last") == ["PAIR cut@last failed"]
+}
+
+test "however erratic the client, its report agrees with its verdicts" (passes: [Bool; 16]) {
+  set_time_limit(5m)
+  var partner = Partner {}
+  partner.check_report()
+  for has_passed in passes { partner.take_turn(_ => has_passed) }
+}
