@@ -37,7 +37,16 @@ pub State is saved_state.Stored {
       keeps_results(earlier, later)
     })
 
-    tx.guard_rule("a verdict or a reproduction never changes", results_stand)
+    kept_results = tx.keeps_rule("a verdict or a reproduction never changes", results_stand)
+    proved require kept_results
+
+    // Removing a campaign would get around the rule above.
+    only_unused_go = after.campaigns.all_changes(before.campaigns, (_, old_entry, new_entry) => {
+      removed = old_entry else return true
+      new_entry is not none or tx.now - removed.last_used >= 720h
+    })
+
+    tx.guard_rule("a campaign is kept until it has gone unused for 30 days", only_unused_go)
   }
 }
 
@@ -52,12 +61,13 @@ fn keeps_results(earlier: Campaign, later: Campaign) -> Bool {
 
 // A new campaign also clears out some that nobody uses any more.
 pub fn State.join(edit self, key: Str, now: Moment) {
+  // This comes first, so that a new campaign can never take the place of an old one.
+  @campaigns.insert(hash_of(key), Entry { campaign: Campaign(), last_used: now })
   _ = @campaigns.remove_range_by(
     it => it.last_used,
     :before(now - keep_unused_for),
     max_removals_per_join,
   )
-  @campaigns.insert(hash_of(key), Entry { campaign: Campaign(), last_used: now })
 }
 
 pub fn State.campaign(self, key: Str) -> Campaign fails Refusal {

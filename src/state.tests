@@ -1,3 +1,5 @@
+import ./helpers { finish }
+
 // Starts the campaign's next run and gives up on it.
 fn after_giving_up(take campaign: Campaign) -> Campaign {
   _ = campaign.answer(campaign.next().serial, :give_up)
@@ -15,4 +17,50 @@ test "the store's rule refuses to reopen a run, go back to an earlier one or los
   var emptied = Campaign()
   for _ in 0..3 { _ = emptied.replay(open.next().trial) }
   expect reproduced.reproductions.size == 1 and not keeps_results(reproduced, emptied)
+}
+
+// The rule that the store would name in refusing this change to a campaign, where none removes it.
+fn broken_rule(earlier: Campaign, later: Campaign?, unused_for: Duration = 0s) -> Text? {
+  now = Moment.epoch() + unused_for
+  var before = State {}, tx = saved_state.fake_tx("", now)
+  before.campaigns.put(hash_of("key"), Entry { campaign: earlier, last_used: Moment.epoch() })
+
+  var after = copy before
+  if later is some(campaign) {
+    after.campaigns.put(hash_of("key"), Entry { campaign, last_used: now })
+  } else {
+    after.campaigns.remove(hash_of("key"))
+  }
+
+  saved_state.run_rules(before, after, edit tx)
+  tx.broken_rule.map(name => "{name}")
+}
+
+test "the store refuses to save a changed verdict or a lost reproduction" {
+  var open = Campaign()
+  _ = open.next()
+  var passed = open, emptied = open
+  finish(edit passed, passes: true)
+  for _ in 0..3 { _ = emptied.replay(open.next().trial) }
+  failed = after_giving_up(open)
+  reproduced = after_giving_up(failed)
+
+  for (earlier, later) in [(open, passed), (open, failed), (failed, reproduced)] {
+    expect broken_rule(earlier, later) is none
+  }
+
+  for (earlier, later) in [
+    (passed, failed),
+    (failed, passed),
+    (failed, open),
+    (reproduced, emptied),
+  ] {
+    expect broken_rule(earlier, later) == "a verdict or a reproduction never changes"
+  }
+}
+
+test "the store refuses to remove a campaign that was used in the last 30 days" {
+  expect broken_rule(Campaign(), none, unused_for: 720h) is none
+  expect broken_rule(Campaign(), none, unused_for: each(-1h, 0s, 720h - 1s))
+    == "a campaign is kept until it has gone unused for 30 days"
 }
