@@ -194,6 +194,62 @@ test "a request that's refused doesn't count against the client" {
   })
 }
 
+// Every request that takes a key, for a campaign whose first run is the current one.
+fn requests_with(key: Str) -> List<Text> {
+  [
+    "REPORT {key}",
+    "NEXT {key}",
+    "GET {key}.1",
+    "GET {key}.1 9 9",
+    "DONE {key}.1 {"0".repeat(64)}",
+    "GIVEUP {key}.1",
+    "REPLAY {key} 819",
+  ]
+}
+
+test "a key that's nearly right opens nothing, and disturbs nothing" {
+  with_server(() => {
+    key = join()
+    ticket = replay(key, 819)
+    var near_misses: List<Text> = [key[..31], key[1..], key + "0", key.upper_ascii()]
+    for at in 0..key.size {
+      near_misses.push("{key[..at]}{if key[at] == '0' { "1" } else { "0" }}{key[at + 1..]}")
+    }
+
+    for wrong_key in near_misses {
+      for request in requests_with(wrong_key) {
+        expect ask("stranger", request) == "ERR unknown_key"
+      }
+    }
+
+    expect finish(ticket, Client()) == "PASS"
+  })
+}
+
+// All that a new campaign is told in answer to those requests, and to some that are refused.
+fn transcript() -> List<Text> {
+  key = join()
+  requests = requests_with(key) + requests_with(key) + requests_with("0".repeat(32))
+  requests.map(request => {
+    reply = ask("outsider", request)
+    close("outsider")
+    reply.replace(key, "KEY")
+  })
+}
+
+test "nothing that a campaign is told depends on another's results" {
+  with_server(() => {
+    alone = transcript()
+    key = join()
+    expect finish(next_ticket(key), Client()) == "PASS"
+    for _ in 0..2 { _ = ask("client", "GIVEUP {next_ticket(key)}") }
+    report = ask("reader", "REPORT {key}")
+
+    expect report.contains("REPRODUCTION") and transcript() == alone
+    expect ask("reader", "REPORT {key}") == report
+  })
+}
+
 test "a verdict outlasts a power failure" {
   with_server(() => {
     ticket = replay(join(), 819)

@@ -1,4 +1,6 @@
 // The saved campaigns.
+part state_proofs
+
 import sha256
 import server/saved_state
 import server/store
@@ -61,6 +63,12 @@ fn keeps_results(earlier: Campaign, later: Campaign) -> Bool {
 
 // A new campaign also clears out some that nobody uses any more.
 pub fn State.join(edit self, key: Str, now: Moment) {
+  claim every other: KeyHash {
+    other == sha256.sha256(key)
+      or @campaigns.row(other) is none
+      or identical(@campaigns.row(other), (old @campaigns).row(other))
+  }
+
   // This comes first, so that a new campaign can never take the place of an old one.
   @campaigns.insert(hash_of(key), Entry { campaign: Campaign(), last_used: now })
   _ = @campaigns.remove_range_by(
@@ -70,7 +78,16 @@ pub fn State.join(edit self, key: Str, now: Moment) {
   )
 }
 
+// What a key opens. This doesn't call `hash_of`, so that a slip there can't change the claims too.
+spec fn State.entry_for(self, key: Str) -> Entry? { @campaigns.row(sha256.sha256(key)) }
+
 pub fn State.campaign(self, key: Str) -> Campaign fails Refusal {
+  claim if @entry_for(key) is some(entry) {
+    succeeds and identical(result, entry.campaign)
+  } else {
+    fails :unknown_key
+  }
+
   @campaigns.get(hash_of(key))?.campaign else fail Refusal.unknown_key
 }
 
@@ -81,6 +98,10 @@ pub fn State.use_campaign<T: Owned>(
   now: Moment,
   make_edit: fn(edit Campaign) -> T fails Refusal,
 ) -> T fails Refusal {
+  claim @campaigns.differs_only_at(old @campaigns, sha256.sha256(key))
+  claim if (old self).entry_for(key) is none { fails :unknown_key }
+  claim if succeeds { @entry_for(key)?.last_used == now }
+
   var entry = @campaigns.get(hash_of(key)) else fail Refusal.unknown_key
   outcome = make_edit(edit entry.campaign)
   entry.last_used = now

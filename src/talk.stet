@@ -10,7 +10,7 @@ import ./downloads { Reply }
 import ./frames
 import ./protocol { Request }
 import ./reports
-import ./state { database }
+import ./state { State, database }
 import ./trials
 
 const max_line_size = 256
@@ -72,6 +72,13 @@ fn respond(request: Request, source: u64) -> Response {
     request is :replay(_, number) and trials.from_number(number) == trial
   }
 
+  // A request opens no campaign but that of its own key, and a new key is all random.
+  claim before State.use_campaign(_, key, _, _) { has_key(request, key) }
+  claim before State.campaign(_, key) { has_key(request, key) }
+  claim before State.join(_, key, _) {
+    any Random.bytes(size) returned bytes { size == 16 and key == codec.hex(bytes) }
+  }
+
   // The client is told what the judge answered.
   claim if succeeds and request is :act(_, _) {
     any Campaign.answer(_, _, _) returned answer {
@@ -101,6 +108,14 @@ fn respond(request: Request, source: u64) -> Response {
       }
     }
     :report(key) => :lines(reports.report(database.state().campaign(key)))
+  }
+}
+
+spec fn has_key(request: Request, key: Str) -> Bool {
+  match request {
+    :join => false
+    :next(given) | :replay(given, _) | :report(given) => given == key
+    :act(ticket, _) => ticket.key == key
   }
 }
 

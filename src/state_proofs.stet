@@ -1,0 +1,71 @@
+// Proves that a request reaches its own campaign and no other. Nothing calls this code. It makes
+// the same calls as `talk.respond`, so add any new request here too.
+part of state
+
+import ./campaigns { Assignment }
+import ./runs { Action, Answer }
+import ./trials { Trial }
+
+pub type Question = next | replay(Trial) | act(serial: Size, action: Action) | report
+
+type Outcome = assigned(Assignment) | answered(Answer) | shown(Campaign) | refused(Refusal)
+
+fn outcome_of(edit state: State, key: Str, now: Moment, question: Question) -> Outcome {
+  {
+    match question {
+      :next => :assigned(state.use_campaign(key, now, campaign => campaign.next()))
+      :replay(trial) => :assigned(state.use_campaign(key, now, campaign => campaign.replay(trial)))
+      :act(serial, action) =>
+        :answered(state.use_campaign(key, now, campaign => campaign.answer(serial, action)))
+      :report => :shown(state.campaign(key))
+    }
+  } catch refusal {
+    :refused(refusal)
+  }
+}
+
+// Adding, changing or removing another key's campaign makes no difference, even to a refusal.
+pub fn other_campaign_changes_no_outcome(
+  edit state: State,
+  key: Str,
+  now: Moment,
+  question: Question,
+  other_key: Str,
+  other: (Campaign, Moment)?,
+) -> ProofOnly<Bool> fails nothing {
+  claim result
+
+  hidden = sha256.sha256(other_key)
+  if hidden == sha256.sha256(key) { return proof_only(true) }
+
+  var unchanged = copy state
+
+  // allow(lost-edit): both requests have to start from the same campaign
+  before = outcome_of(edit unchanged, key, now, question)
+  match other {
+    some((campaign, last_used)) => state.campaigns.put(hidden, Entry { campaign, last_used })
+    none => state.campaigns.remove(hidden)
+  }
+
+  after = outcome_of(edit state, key, now, question)
+  proof_only(identical(before, after))
+}
+
+// The State passes on the campaign's answer, and keeps what the request did to the campaign.
+pub fn answer_is_kept(
+  edit state: State,
+  key: Str,
+  now: Moment,
+  serial: Size,
+  action: Action,
+) -> ProofOnly<Bool> fails nothing {
+  claim result
+
+  var expected = state.campaign(key) catch _ { return proof_only(true) }
+  answer = expected.answer(serial, action) catch _ { return proof_only(true) }
+  given = state.use_campaign(key, now, campaign => campaign.answer(serial, action)) catch _ {
+    return proof_only(false)
+  }
+
+  proof_only(given == answer and identical(state.entry_for(key)?.campaign, expected))
+}
