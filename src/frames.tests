@@ -3,7 +3,7 @@ import sha256
 import ./clients { Client }
 import ./downloads { Download }
 import ./helpers { bytes_of, numbered, trial_of }
-import ./trials { Fault, FileNumber, Trial, all_faults }
+import ./trials { Fault, FileNumber, Kind, Trial, all_faults }
 
 // The first word or two of each frame in a trial's first reply, and what becomes of the connection.
 fn outline(number: Int) -> Text {
@@ -34,6 +34,61 @@ test "a careful client has exactly the pieces that the server counts as intact" 
   }
 
   expect client.checksum() == download.attachment().checksum()
+}
+
+// A frame as PROTOCOL.md spells it.
+fn spelled(line: Str, covered: [u8], body: [u8]) -> List<u8> {
+  concat(["{line} {Int(crc.crc32(0, covered)).hex(8)}\n", body])
+}
+
+// Only the files with the smallest pieces, which have as many of them as the others do.
+fn small_attachments() -> List<Attachment> {
+  var all = List<Attachment>()
+  for file in 100..=999 {
+    for version in 1..=6 { all.push(Attachment(file, version)) }
+  }
+
+  all.filter(attachment => attachment.size() <= 100 * attachment.pieces)
+}
+
+test "a reply has just the planned frames, in every version and up to the most pieces" {
+  (small, kind) = (small_attachments(), each(Kind.all))
+  expect small.any(attachment => attachment.pieces == 128)
+
+  for attachment in small {
+    fields = "{attachment.version} {attachment.size()} {attachment.pieces}"
+    start = attachment.file % 3
+    var whole: List<List<u8>> = [spelled("FILE {fields}", fields, "")], sent = List<List<u8>>()
+    for index in start..attachment.pieces {
+      piece = attachment.piece(index)
+      whole.push(spelled("PIECE {index} {piece.size}", piece, piece))
+    }
+
+    stop = if kind is :repeat { attachment.pieces } else { attachment.pieces - 1 }
+    reply = Reply { attachment, start, stop, fault: Fault { kind, stage: :last } }
+    _ = write(reply, frame => sent.push(copy frame))
+
+    last_frame = whole.pop() else panic("there's a last piece")
+    after = sent.split_off(whole.size)
+    expect sent == whole
+    match kind {
+      :cut => expect after is [part] and last_frame.starts_with(part) and part != last_frame
+      :damage =>
+        expect after is [spoiled, end] and end == "END\n" and is_spoiled(spoiled, last_frame)
+      :replace => expect after.is_empty()
+      :repeat => expect after == [last_frame, last_frame, copy "END\n".bytes]
+    }
+  }
+}
+
+// Whether a piece has the other's index and length, but neither its check nor its bytes.
+fn is_spoiled(spoiled: [u8], frame: [u8]) -> Bool {
+  line_size = frame.find_or_end('\n')
+  check_at = line_size - 8
+  spoiled.size == frame.size
+    and spoiled[..check_at] == frame[..check_at]
+    and spoiled[check_at..line_size] != frame[check_at..line_size]
+    and spoiled[line_size..] != frame[line_size..]
 }
 
 test "a cut frame is never whole, and a damaged one never passes its check" {

@@ -313,6 +313,18 @@ test "a careful client covers every pair in four trials, and no other campaign i
   })
 }
 
+test "the number that NEXT gives is that of the download which follows" {
+  with_server(() => {
+    line = ask("joiner", "NEXT {join()}")
+    expect line.starts_with("TRIAL 641132131334254 ")
+    (chosen, replayed) = (ticket_in(line), replay(join(), 641_13_21_31_33_42_54))
+    for _ in 0..3 {
+      expect ask("ann", "GET {chosen}") == ask("bo", "GET {replayed}")
+      for connection in ["ann", "bo"] { close(connection) }
+    }
+  })
+}
+
 test "a failure is reported once it has been shrunk, even across power failures" {
   with_server(() => {
     key = join()
@@ -364,12 +376,12 @@ test "an address that starts too many campaigns has to wait, but can use those t
 test "a campaign is removed only after 30 days without use" {
   with_server(() => {
     (used, unused) = (join(), join())
-    move_clock(day * 29)
+    move_clock(day * 30 - 1m)
     _ = join()
     _ = next_ticket(used)
     expect ask("reader", "REPORT {unused}").starts_with("STATUS")
 
-    move_clock(day * 2)
+    move_clock(2m)
     _ = join()
     expect ask("reader", "REPORT {unused}") == "ERR unknown_key"
     expect ask("reader", "REPORT {used}").starts_with("STATUS")

@@ -1,3 +1,6 @@
+import ./helpers { trial_of }
+import ./trials { Fault, FileNumber }
+
 const key = "0123456789abcdef0123456789abcdef"
 
 test "a request is read as the client meant it" (serial: Size, held: Held, checksum: Checksum) {
@@ -26,4 +29,16 @@ test "a key and a trial number are read whole" (number: Size) {
 
 test "a checksum that's too short or too long isn't one" {
   expect parse("DONE {key}.1 {"ab".repeat(each(1, 31, 33))}") is none
+}
+
+test "a TRIAL line has the trial's number, and a ticket that reads back" (
+  file: FileNumber,
+  faults: List<Fault>,
+  serial: Size,
+) {
+  trial = trial_of(file, faults)
+  line = trial_line(key, Assignment { serial, trial })
+  ["TRIAL", number, ticket] = line.words().list() else panic("not a trial: {line}")
+  expect trials.from_number(number.to_int() else panic("not a number: {line}")) == trial
+  expect parse_ticket(ticket) == Ticket { key, serial }
 }
