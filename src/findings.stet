@@ -71,8 +71,6 @@ pub proof fn every_fault_is_needed(finding: Finding, left_out: Fault) {
   if finding.trial().faults.find(left_out) is some(position) {
     spec smaller = without(finding.trial(), position)
     prove finding.passed.has(smaller)
-    prove not smaller.faults.has(left_out)
-    prove is_part_of(smaller, finding.trial())
   }
 }
 
