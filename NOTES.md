@@ -22,6 +22,7 @@ PROTOCOL.md has the rules for requests, verdicts, reports and quotas. Besides th
 - A file is replaced before its last piece is sent, so nobody ever has all of an old version.
 - Even a trial with no faults takes two `GET`s, because the first reply stops after the middle piece.
 - While shrinking, a failure for any reason counts, even if the first failure had another.
+- The smaller trials that shrink a failure aren't new ones in the sense of rule 6, so they needn't have an untested pair.
 - A failed trial covers none of its pairs, since one bug may have hidden another.
 - Two campaigns whose clients behave alike are given the same trials.
 - A passed `REPLAY` doesn't take a reproduction off the report.
