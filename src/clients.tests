@@ -3,13 +3,19 @@ import crc
 import sha256
 
 // Bugs that a client can be given.
-pub type Bug = trusts_checks | appends_repeats | keeps_cut_piece | keeps_old_version
+pub type Bug =
+  | trusts_checks
+  | appends_repeats
+  | keeps_cut_piece
+  | leaves_cut_bytes  // It asks for the piece again, but doesn't take the part out of its file.
+  | keeps_old_version
 
 pub type Client {
   bugs: List<Bug>,
   pub readonly version: Int? = none,
   pub readonly total: Int = 0,
   pub readonly pieces: List<List<u8>> = [],
+  stray_bytes: List<u8> = [],
 }
 
 pub fn Client.new(bugs: List<Bug> = []) -> Client { Client { bugs } }
@@ -19,6 +25,7 @@ pub fn Client.is_done(self) -> Bool { @version is not none and @pieces.size >= @
 pub fn Client.checksum(self) -> [u8; 32] {
   var hash = sha256.Sha256.new()
   for piece in @pieces { hash.add(piece) }
+  hash.add(@stray_bytes)
   hash.digest()
 }
 
@@ -40,7 +47,11 @@ pub fn Client.receive(edit self, reply: [u8]) {
     match line.words().list() {
       ["FILE", version, file_size, total, check] => {
         if not @accepts("{version} {file_size} {total}", check) { return }
-        if number(version) != @version and not @bugs.has(:keeps_old_version) { @pieces.clear() }
+        if number(version) != @version and not @bugs.has(:keeps_old_version) {
+          @pieces.clear()
+          @stray_bytes.clear()
+        }
+
         @version = number(version)
         @total = number(total)
       }
@@ -48,6 +59,7 @@ pub fn Client.receive(edit self, reply: [u8]) {
         bytes = reply[at..].first_items(number(length))
         at += bytes.size
         is_cut = bytes.size < number(length)
+        if is_cut and @bugs.has(:leaves_cut_bytes) { @stray_bytes.extend(bytes) }
         is_good = if is_cut { @bugs.has(:keeps_cut_piece) } else { @accepts(bytes, check) }
         is_wanted = number(index) == @pieces.size or @bugs.has(:appends_repeats)
         if is_good and is_wanted { @pieces.push(copy bytes) }

@@ -313,6 +313,20 @@ test "a careful client covers every pair in four trials, and no other campaign i
   })
 }
 
+test "a client that leaves part of a cut piece in its file is shown a cut that it fails" {
+  set_time_limit(120s)
+  with_server(() => {
+    expect finish(replay(join(), 641_21), Client([:leaves_cut_bytes])).starts_with("FAIL")
+
+    key = join()
+    while report_without(key, "passed")[0] != "STATUS covered" {
+      _ = finish(next_ticket(key), Client([:leaves_cut_bytes]))
+    }
+
+    expect report_without(key, "passed").any(line => line.starts_with("PAIR cut@"))
+  })
+}
+
 test "the number that NEXT gives is that of the download which follows" {
   with_server(() => {
     line = ask("joiner", "NEXT {join()}")
