@@ -51,10 +51,12 @@ pub fn Campaign.next(edit self, quota: Size = max_reproductions) -> Assignment f
     succeeds and finding.is_candidate(result.trial)
   }
 
-  // Unless a failure is being shrunk, a new trial has an untested pair while there is one.
+  // Unless a failure is being shrunk, a new trial tests an untested pair while there is one.
   claim if succeeds and not (old self).awaits_verdict() and @shrinking is none {
     if any fault in all_faults { @is_untested(fault) } {
-      any fault in result.trial.faults { @is_untested(fault) }
+      any fault in result.trial.faults {
+        @is_untested(fault) and coverage.puts_to_test(result.trial, fault)
+      }
     }
   }
 

@@ -1,3 +1,4 @@
+import ./downloads { Download }
 import ./helpers { finish, numbered, trial_of }
 import ./trials { Fault, all_faults }
 
@@ -50,6 +51,42 @@ test "bugs that hide one another are all found, and the other pairs are all pass
   expect campaign.reproduced_faults()
     == ["cut@resume", "damage@first", "damage@last", "damage@middle"]
   expect all_faults.count(fault => campaign.coverage.passes(fault) > 0) == 16
+}
+
+// Runs the next trial for a client whose requests are all right, but which spoils its copy of the
+// file whenever it meets one of these faults. Only a new version rids it of the spoiled copy.
+fn Campaign.take_spoiling_turn(edit self, weaknesses: [Fault]) {
+  var download = Download(@next().trial), spoiled_version: Int? = none
+  while not download.is_complete() {
+    if download.reply_to(none).fault is some(fault) and weaknesses.has(fault) {
+      spoiled_version = download.version()
+    }
+  }
+
+  finish(edit self, passes: spoiled_version != download.version())
+}
+
+// Runs such a client's campaign until no pair is untested.
+fn expect_all_found(weaknesses: [Fault]) {
+  var campaign = Campaign()
+  for _ in 0..200 {
+    campaign.take_spoiling_turn(weaknesses)
+    expect weaknesses.all(fault => campaign.coverage.passes(fault) == 0)
+
+    found = campaign.reproductions.map(finding => finding.trial().faults)
+    if all_faults.all(fault => campaign.coverage.passes(fault) > 0 or found.has([fault])) { return }
+  }
+
+  panic("some pairs were never tested")
+}
+
+test "a fault that spoils the client's file is found, and never counted as passed" {
+  expect_all_found([each(all_faults)])
+}
+
+test "so are several such faults in one client" (weaknesses: [Fault; 3]) {
+  set_time_limit(5m)
+  expect_all_found(weaknesses)
 }
 
 test "later trials find a bug that needs two faults together" {

@@ -25,11 +25,19 @@ pub fn Coverage.record(edit self, run: Run) {
   for fault in run.faults_sent() { @passes_by_code[fault.code()] = @passes(fault) + 1 }
 }
 
-// A pair has been passed just when it had been before, or this run passed a trial that had it.
+// Whether the final checksum would show what this fault did to the client's file. After a later
+// replacement it wouldn't, because the client drops all that it had.
+pub spec fn puts_to_test(trial: Trial, fault: Fault) -> Bool {
+  trial.faults.has(fault)
+    and every other in trial.faults { not (other.kind is :replace and other.code() > fault.code()) }
+}
+
+// A pair has been passed just when it had been before, or this run passed a test of it.
 pub spec fn is_credited(before: Coverage, run: Run, after: Coverage) -> Bool {
   every fault: Fault {
     (after.passes(fault) > 0)
-      == (before.passes(fault) > 0 or (run.has_passed() and run.download.trial.faults.has(fault)))
+      == (before.passes(fault) > 0
+        or (run.has_passed() and puts_to_test(run.download.trial, fault)))
   }
 }
 
@@ -47,7 +55,9 @@ pub fn Coverage.choose(self, seed: Int, known_failures: [List<Fault>] = []) -> T
   proved require every known in known_failures { trials.is_in_order(known) }
 
   claim if any fault in all_faults { @is_untested(fault, known_failures) } {
-    any fault in result.faults { @is_untested(fault, known_failures) }
+    any fault in result.faults {
+      @is_untested(fault, known_failures) and puts_to_test(result, fault)
+    }
   }
 
   var rng = random.new(seed), ranked = all_faults, chosen = List<Fault>()
