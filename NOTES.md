@@ -12,7 +12,7 @@
 3. The same trial number always gives me the same file and the same faults.
 4. A sequence is reported as a reproduction only if my client really failed on it.
 5. Shrinking ends, and my client has passed with any one fault of the reproduction left out.
-6. While a pair of fault and stage is untested, each new trial includes one, and no pair is called tested unless my client passed a trial that had it, or failed on it alone.
+6. While a pair of fault and stage is untested, each new trial tests one, and no pair is called tested unless my client passed a trial that tested it, or failed on it alone. A trial tests a fault only if no replacement comes after it.
 7. A verdict that I was given never changes, even if the server crashes, and nobody without my key can see or disturb my results.
 
 ## Other rules
@@ -24,5 +24,6 @@ PROTOCOL.md has the rules for requests, verdicts, reports and quotas. Besides th
 - While shrinking, a failure for any reason counts, even if the first failure had another.
 - The smaller trials that shrink a failure aren't new ones in the sense of rule 6, so they needn't have an untested pair.
 - A failed trial covers none of its pairs, since one bug may have hidden another.
+- A replacement comes after another fault in a new trial only once the client has passed that fault.
 - Two campaigns whose clients behave alike are given the same trials.
 - A passed `REPLAY` doesn't take a reproduction off the report.

@@ -79,7 +79,7 @@ Everything else is allowed. A client may take as long as it likes, hang up at an
 | `blocked` | The client has failed a trial with no faults. Mend that first. |
 | `covered` | No pair is untested. Further trials bring new files and new combinations. |
 
-A pair's result is `failed` if that fault alone is a reproduction, `passed` if the client has passed a trial that had it, and otherwise `untested`.
+A pair's result is `failed` if that fault alone is a reproduction, `passed` if the client has passed a trial that had it with no `replace` after it, and otherwise `untested`. A later `replace` makes the client drop its pieces, so the checksum can't show what the fault did to them.
 
 In a reproduction, `number` is the trial to give to `REPLAY`, `faults` lists its faults with commas between them (or is `none`), and `original` is the trial that it was shrunk from. The reason is the one for which the client failed the reproduction.
 

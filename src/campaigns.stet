@@ -107,7 +107,7 @@ pub spec fn Campaign.reproduces(self, faults: [Fault]) -> Bool {
   any finding in @reproductions { finding.run.download.trial.faults == faults }
 }
 
-// Whether the client has neither passed a trial with this fault nor failed on it alone.
+// Whether the client has neither passed a test of this fault nor failed on it alone.
 pub spec fn Campaign.is_untested(self, fault: Fault) -> Bool {
   @coverage.passes(fault) == 0 and not @reproduces([fault])
 }

@@ -1,5 +1,5 @@
 import ./downloads { Download }
-import ./helpers { finish, numbered, trial_of }
+import ./helpers { finish, judged_faults, numbered, trial_of }
 import ./trials { Fault, all_faults }
 
 fn Campaign.total_passes(self) -> Int { all_faults.sum(fault => @coverage.passes(fault)) }
@@ -112,7 +112,7 @@ test "a candidate that's dropped for a replay is given again, and isn't reported
   expect campaign.shrinking?.trial() == failed and campaign.reproductions.is_empty()
 }
 
-test "each new trial has an untested pair while there is one, and each finding was failed" (
+test "each new trial tests an untested pair while there is one, and each finding was failed" (
   causes: [(Fault, Fault?); 3],
 ) {
   set_time_limit(5m)
@@ -121,9 +121,10 @@ test "each new trial has an untested pair while there is one, and each finding w
   for _ in 0..16 {
     was_shrinking = campaign.shrinking is not none
     (trial, passes) = campaign.take_turn(bugs)
-    expect was_shrinking or untested.is_empty() or trial.faults.any(fault => untested.has(fault))
+    tested = judged_faults(trial)
+    expect was_shrinking or untested.is_empty() or tested.any(fault => untested.has(fault))
 
-    if passes { untested.retain(fault => not trial.faults.has(fault)) } else { failed.push(trial) }
+    if passes { untested.retain(fault => not tested.has(fault)) } else { failed.push(trial) }
     for finding in campaign.reproductions {
       expect failed.has(finding.trial()) and bugs.has(finding.trial().faults)
       untested.retain(fault => not finding.trial().faults.has(fault))

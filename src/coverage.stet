@@ -4,8 +4,8 @@ import server/store
 import ./runs { Run }
 import ./trials { Fault, Trial, all_faults, max_faults }
 
-// For each fault's code, how many passed runs had that fault. A failed run counts for nothing,
-// because one bug may have hidden another.
+// For each fault's code, how many passed runs put that fault to the test. A failed run counts for
+// nothing, because one bug may have hidden another.
 pub type Coverage { passes_by_code: Map<Int, Size> = Map() }
 
 pub Coverage is store.Row
@@ -22,11 +22,25 @@ pub fn Coverage.record(edit self, run: Run) {
   claim is_credited(old self, run, self)
 
   if not run.has_passed() { return }
-  for fault in run.faults_sent() { @passes_by_code[fault.code()] = @passes(fault) + 1 }
+  sent = run.faults_sent()
+  for at, fault in sent {
+    invariant every it: Fault {
+      (@passes(it) > 0)
+        == ((old self).passes(it) > 0
+          or (sent[..at].has(it) and puts_to_test(run.download.trial, it)))
+    }
+
+    if sent.any(other => hides(other, fault)) { continue }
+    @passes_by_code[fault.code()] = @passes(fault) + 1
+  }
 }
 
-// Whether the final checksum would show what this fault did to the client's file. After a later
-// replacement it wouldn't, because the client drops all that it had.
+// A replacement has the client drop all that it had, and with it any harm that came before.
+fn hides(later: Fault, earlier: Fault) -> Bool {
+  later.kind is :replace and later.code() > earlier.code()
+}
+
+// Whether the final checksum would show what this fault did to the client's file.
 pub spec fn puts_to_test(trial: Trial, fault: Fault) -> Bool {
   trial.faults.has(fault)
     and every other in trial.faults { not (other.kind is :replace and other.code() > fault.code()) }
@@ -41,7 +55,7 @@ pub spec fn is_credited(before: Coverage, run: Run, after: Coverage) -> Bool {
   }
 }
 
-// Whether the client has neither passed with this fault nor failed on it alone.
+// Whether the client has neither passed a test of this fault nor failed on it alone.
 pub spec fn Coverage.is_untested(self, fault: Fault, known_failures: [List<Fault>]) -> Bool {
   @passes(fault) == 0 and not known_failures.has([fault])
 }
@@ -50,7 +64,7 @@ pub spec fn Coverage.is_untested(self, fault: Fault, known_failures: [List<Fault
 // everything is covered, later trials still bring new files and new combinations.
 //
 // It avoids every combination of faults in `known_failures`, which would only find the same bug
-// again and hide the others.
+// again and hide the others. And it puts no replacement after a fault that has yet to be passed.
 pub fn Coverage.choose(self, seed: Int, known_failures: [List<Fault>] = []) -> Trial {
   proved require every known in known_failures { trials.is_in_order(known) }
 
@@ -73,17 +87,30 @@ pub fn Coverage.choose(self, seed: Int, known_failures: [List<Fault>] = []) -> T
       not @is_untested(ranked[i], known_failures) or chosen.size > 0
     }
 
-    invariant if has_untested and chosen.size > 0 { @is_untested(chosen[0], known_failures) }
+    invariant if has_untested and chosen.size > 0 {
+      @is_untested(chosen[0], known_failures)
+        and every other in chosen { not hides(other, chosen[0]) }
+    }
 
     prove if has_untested and chosen.is_empty() { @passes(fault) == 0 }
     if chosen.size == max_faults { break }
+    if chosen.any(other => @clash(other, fault)) { continue }
     if not known_failures.any(known => completes(known, chosen, fault)) { chosen.push(fault) }
   }
 
   faults = all_faults.filter(fault => chosen.has(fault))
   prove if has_untested { chosen.size > 0 and all_faults.has(chosen[0]) }
   prove if has_untested { faults.has(chosen[0]) }
+  prove if has_untested {
+    every other in faults { not hides(other, chosen[0]) }
+  }
+
   Trial { file, faults }
+}
+
+// Whether one of the two has yet to be passed, and the other would hide it.
+fn Coverage.clash(self, a: Fault, b: Fault) -> Bool {
+  (hides(a, b) and @passes(b) == 0) or (hides(b, a) and @passes(a) == 0)
 }
 
 // Whether `fault` is the one part of `combination` that isn't chosen yet.

@@ -1,10 +1,10 @@
-import ./helpers { judged, numbered, trial_of }
+import ./helpers { judged, judged_faults, numbered, trial_of }
 
 fn Coverage.untested(self) -> List<Fault> { all_faults.filter(fault => @passes(fault) == 0) }
 
-test "four passed trials cover all twenty pairs" {
+test "seven passed trials cover all twenty pairs" {
   var coverage = Coverage()
-  for seed in 1..=4 { coverage.record(judged(coverage.choose(seed), passes: true)) }
+  for seed in 1..=7 { coverage.record(judged(coverage.choose(seed), passes: true)) }
   expect all_faults.size == 20 and coverage.untested() == []
 }
 
@@ -15,12 +15,21 @@ test "a run that failed or hasn't ended covers nothing" {
   expect coverage.untested() == all_faults
 }
 
-test "a trial has as many untested pairs as fit" (passed: List<List<Fault>>, seed: Int) {
+test "a trial tests as many untested pairs as fit" (passed: List<List<Fault>>, seed: Int) {
   var coverage = Coverage()
   for faults in passed { coverage.record(judged(trial_of(819, faults), passes: true)) }
 
   untested = coverage.untested()
-  expect untested
-    == all_faults.filter(fault => not passed.any(faults => faults.first_items(6).has(fault)))
-  expect coverage.choose(seed).faults.count(fault => untested.has(fault)) == min(untested.size, 6)
+  tested = passed.flat_map(faults => judged_faults(trial_of(819, faults)))
+  expect untested == all_faults.filter(fault => not tested.has(fault))
+
+  trial = coverage.choose(seed)
+  included = trial.faults.filter(fault => untested.has(fault))
+  expect included.all(fault => judged_faults(trial).has(fault))
+
+  // With one more, the trial would be too long, or a replacement would hide one of them.
+  for left_out in untested.filter(fault => not included.has(fault)) {
+    wanted = included + [left_out]
+    expect not wanted.all(fault => judged_faults(trial_of(819, wanted)).has(fault))
+  }
 }

@@ -13,6 +13,11 @@ pub fn trial_of(file: FileNumber, faults: [Fault]) -> Trial {
   Trial { file, faults: all_faults.filter(fault => faults.first_items(max_faults).has(fault)) }
 }
 
+// The faults of a trial from its last replacement on, which are those that its checksum can judge.
+pub fn judged_faults(trial: Trial) -> List<Fault> {
+  copy trial.faults[(trial.faults.find_last_where(fault => fault.kind is :replace) else 0)..]
+}
+
 // Every sequence of faults that a trial can have.
 pub fn all_sequences() -> List<List<Fault>> {
   var sequences: List<List<Fault>> = [[]]

@@ -1,5 +1,5 @@
 // These read a report as a partner would, and hold it against the partner's own diary of verdicts.
-import ./helpers { finish, numbered }
+import ./helpers { finish, judged_faults, numbered }
 import ./trials { Trial }
 
 type Partner {
@@ -31,7 +31,7 @@ fn Partner.check_report(edit self) {
   pairs = all_faults.map(fault => {
     outcome = if reproduced.has([fault]) {
       "failed"
-    } else if @passed.any(trial => trial.faults.has(fault)) {
+    } else if @passed.any(trial => judged_faults(trial).has(fault)) {
       "passed"
     } else {
       "untested"
@@ -90,7 +90,7 @@ test "every reproduction is listed, and only a fault that fails alone is a faile
 
 test "a pair that has been passed is failed once it has a reproduction of its own" {
   var partner = Partner {}
-  for _ in 0..4 { partner.take_turn(_ => true) }
+  for _ in 0..7 { partner.take_turn(_ => true) }
   expect partner.lines("PAIR cut@last") == ["PAIR cut@last passed"]
 
   for _ in 0..12 { partner.take_turn(trial => not has_faults_of(trial, 819_51)) }
