@@ -402,6 +402,20 @@ test "a campaign is removed only after 30 days without use" {
   })
 }
 
+test "a campaign whose requests are refused is still in use" {
+  with_server(() => {
+    key = join()
+    earlier = replay(key, 819)
+    _ = replay(key, 819)
+    move_clock(day * 20)
+    expect ask("client", "GET {earlier}") == "ERR expired_ticket"
+
+    move_clock(day * 20)
+    _ = join()
+    expect ask("reader", "REPORT {key}").starts_with("STATUS")
+  })
+}
+
 test "requests that race for a verdict are all told the same one" {
   with_server(() => {
     ticket = replay(join(), 819)
