@@ -416,6 +416,21 @@ test "a campaign whose requests are refused is still in use" {
   })
 }
 
+test "any request but REPORT keeps a campaign for 30 more days, whatever its answer" {
+  with_server(() => {
+    key = join()
+    for _ in 0..each(0, 1, 2) { _ = replay(key, 819) }  // Ticket 1 is early, current or expired.
+    requests = requests_with(key) + ["REPLAY {key} 81999"]
+    request = requests[each(0..requests.size)]
+    move_clock(day * 20)
+    _ = ask("client", request)
+
+    move_clock(day * 20)
+    _ = join()
+    expect ask("reader", "REPORT {key}").starts_with("STATUS") != request.starts_with("REPORT")
+  })
+}
+
 test "requests that race for a verdict are all told the same one" {
   with_server(() => {
     ticket = replay(join(), 819)

@@ -99,8 +99,13 @@ pub fn State.use_campaign<T: Owned>(
   make_edit: fn(edit Campaign) -> T fails Refusal,
 ) -> T fails Refusal {
   claim @campaigns.differs_only_at(old @campaigns, sha256.sha256(key))
-  claim if (old self).entry_for(key) is none { fails :unknown_key }
-  claim if succeeds { @entry_for(key)?.last_used == now }
+
+  // A failure would undo the change, so the right key has to succeed for its use to be saved.
+  claim if (old self).entry_for(key) is none {
+    fails :unknown_key
+  } else {
+    succeeds and @entry_for(key)?.last_used == now
+  }
 
   var entry = @campaigns.get(hash_of(key)) else fail Refusal.unknown_key
   outcome = make_edit(edit entry.campaign)

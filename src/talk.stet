@@ -79,6 +79,9 @@ fn respond(request: Request, source: u64) -> Response {
     any Random.bytes(size) returned bytes { size == 16 and key == codec.hex(bytes) }
   }
 
+  // No request is refused before its campaign has had the chance to count it as use.
+  claim if request is :next(_) | :replay(_, _) | :act(_, _) { change called }
+
   // The client is told what the judge answered.
   claim if succeeds and request is :act(_, _) {
     any Campaign.answer(_, _, _) returned answer {
