@@ -91,13 +91,23 @@ pub fn State.campaign(self, key: Str) -> Campaign fails Refusal {
   @campaigns.get(hash_of(key))?.campaign else fail Refusal.unknown_key
 }
 
-// Edits the campaign that has this key.
+// How an edit ended. A refusal is a value here, so that it doesn't undo the store's change.
+pub type Attempt<T> = done(T) | refused(Refusal)
+
+pub fn Attempt.value(take self) -> T fails Refusal {
+  match take self {
+    :done(value) => value
+    :refused(refusal) => fail refusal
+  }
+}
+
+// Edits the campaign that has this key, and counts that as use even if the edit is refused.
 pub fn State.use_campaign<T: Owned>(
   edit self,
   key: Str,
   now: Moment,
   make_edit: fn(edit Campaign) -> T fails Refusal,
-) -> T fails Refusal {
+) -> Attempt<T> fails Refusal {
   claim @campaigns.differs_only_at(old @campaigns, sha256.sha256(key))
 
   // A failure would undo the change, so the right key has to succeed for its use to be saved.
@@ -108,8 +118,8 @@ pub fn State.use_campaign<T: Owned>(
   }
 
   var entry = @campaigns.get(hash_of(key)) else fail Refusal.unknown_key
-  outcome = make_edit(edit entry.campaign)
+  attempt: Attempt<T> = (:done(make_edit(edit entry.campaign))) catch refusal { :refused(refusal) }
   entry.last_used = now
   @campaigns.put(hash_of(key), entry)
-  outcome
+  attempt
 }

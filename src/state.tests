@@ -59,6 +59,15 @@ test "the store refuses to save a changed verdict or a lost reproduction" {
   }
 }
 
+test "asking a full campaign for a trial counts as use" {
+  var state = State {}, later = Moment.epoch() + 480h
+  state.join("key", Moment.epoch())
+  expect state.use_campaign("key", later, campaign => campaign.next(quota: 0)) == :refused(:full)
+
+  state.join("other", later + 480h)
+  expect state.campaign("key") == Campaign()
+}
+
 test "the store refuses to remove a campaign that was used in the last 30 days" {
   expect broken_rule(Campaign(), none, unused_for: 720h) is none
   expect broken_rule(Campaign(), none, unused_for: each(-1h, 0s, 720h - 1s))

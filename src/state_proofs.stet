@@ -13,10 +13,11 @@ type Outcome = assigned(Assignment) | answered(Answer) | shown(Campaign) | refus
 fn outcome_of(edit state: State, key: Str, now: Moment, question: Question) -> Outcome {
   {
     match question {
-      :next => :assigned(state.use_campaign(key, now, campaign => campaign.next()))
-      :replay(trial) => :assigned(state.use_campaign(key, now, campaign => campaign.replay(trial)))
+      :next => :assigned(state.use_campaign(key, now, campaign => campaign.next()).value())
+      :replay(trial) =>
+        :assigned(state.use_campaign(key, now, campaign => campaign.replay(trial)).value())
       :act(serial, action) =>
-        :answered(state.use_campaign(key, now, campaign => campaign.answer(serial, action)))
+        :answered(state.use_campaign(key, now, campaign => campaign.answer(serial, action)).value())
       :report => :shown(state.campaign(key))
     }
   } catch refusal {
@@ -67,5 +68,5 @@ pub fn answer_is_kept(
     return proof_only(false)
   }
 
-  proof_only(given == answer and identical(state.entry_for(key)?.campaign, expected))
+  proof_only(given == :done(answer) and identical(state.entry_for(key)?.campaign, expected))
 }

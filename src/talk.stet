@@ -101,8 +101,11 @@ fn respond(request: Request, source: u64) -> Response {
     }
     :next(key) => :lines(protocol.trial_line(key, change(key, campaign => campaign.next())))
     :replay(key, number) => {
-      trial = trials.from_number(number) else fail Refusal.unknown_trial
-      :lines(protocol.trial_line(key, change(key, campaign => campaign.replay(trial))))
+      assignment = change(key, campaign => {
+        campaign.replay(trials.from_number(number) else fail Refusal.unknown_trial)
+      })
+
+      :lines(protocol.trial_line(key, assignment))
     }
     :act(ticket, action) => {
       match change(ticket.key, campaign => campaign.answer(ticket.serial, action)) {
@@ -128,7 +131,9 @@ fn change<T: Copy + Owned>(
   key: Str,
   make_edit: pure fn(edit Campaign) -> T fails Refusal uses nothing,
 ) -> T {
-  database.change(rules.no_caller(), (state, tx) => state.use_campaign(key, tx.now, make_edit))
+  database
+    .change(rules.no_caller(), (state, tx) => state.use_campaign(key, tx.now, make_edit))
+    .value()
 }
 
 // The listener calls this whenever a connection ends, unless handle_connection returned normally.
