@@ -1,9 +1,11 @@
 #!/usr/bin/env python3
 """Runs the example client against the built server, over real sockets."""
+import contextlib
 import os
 import pathlib
 import subprocess
 import sys
+import time
 from concurrent.futures import ThreadPoolExecutor
 
 sys.dont_write_bytecode = True
@@ -60,12 +62,31 @@ def check_largest_file():
         assert list(pool.map(download, range(40))) == [["PASS"]] * 40
 
 
-command = [os.environ["PROGRAM"], "--listen", "%s:%d" % ADDRESS]
-with subprocess.Popen(command, stdout=subprocess.PIPE) as server:
-    try:
-        assert server.stdout.readline().startswith(b"listening")
-        check_campaigns()
-        check_largest_file()
-    finally:
-        server.terminate()
-assert server.returncode == 0
+def check_restart():
+    """The server is down for a moment in the middle of a trial."""
+    with running_server():
+        [[_, _, ticket]] = client.ask(ADDRESS, f"NEXT {client.join(ADDRESS)}")
+
+    with ThreadPoolExecutor(1) as pool:
+        verdict = pool.submit(client.Download(ADDRESS, ticket).run)
+        time.sleep(0.5)
+        with running_server():
+            assert verdict.result() == ["PASS"], verdict.result()
+
+
+@contextlib.contextmanager
+def running_server():
+    command = [os.environ["PROGRAM"], "--listen", "%s:%d" % ADDRESS]
+    with subprocess.Popen(command, stdout=subprocess.PIPE) as server:
+        try:
+            assert server.stdout.readline().startswith(b"listening")
+            yield
+        finally:
+            server.terminate()
+    assert server.returncode == 0
+
+
+with running_server():
+    check_campaigns()
+    check_largest_file()
+check_restart()
