@@ -1,12 +1,15 @@
 #!/usr/bin/env python3
 """Runs the example client against the built server, over real sockets."""
 import contextlib
+import io
+import itertools
 import os
 import pathlib
 import subprocess
 import sys
 import time
 from concurrent.futures import ThreadPoolExecutor
+from unittest import mock
 
 sys.dont_write_bytecode = True
 sys.path.insert(0, str(pathlib.Path(__file__).resolve().parent.parent / "example"))
@@ -62,6 +65,41 @@ def check_largest_file():
         assert list(pool.map(download, range(40))) == [["PASS"]] * 40
 
 
+class Outage:
+    """Stands between the client and the server. After some requests, it fails for some time."""
+
+    def __init__(self, symptom, after_requests, seconds):
+        self.symptom, self.requests_left, self.seconds_left = symptom, after_requests, seconds
+        self.real_send = client.send
+
+    def sleep(self, seconds):
+        self.seconds_left -= seconds
+
+    def send(self, address, request):
+        self.requests_left -= 1
+        if self.requests_left >= 0 or self.seconds_left <= 0:
+            return self.real_send(address, request)
+        self.sleep(0.001)
+        if isinstance(self.symptom, bytes):
+            return io.BytesIO(self.symptom)
+        raise self.symptom
+
+
+def check_outages():
+    """Whenever and however the server goes away, and for however long, the client isn't failed."""
+    key = client.join(ADDRESS)
+    symptoms = [ConnectionRefusedError, ConnectionResetError, TimeoutError, b"ERR busy\n", b""]
+    for case in itertools.product(symptoms, range(8), [0.5, 5, 30, 3600]):
+        [[_, _, ticket]] = client.ask(ADDRESS, f"REPLAY {key} 819112131415153")
+        outage = Outage(*case)
+        with mock.patch("client.send", outage.send), mock.patch("time.sleep", outage.sleep):
+            try:
+                assert client.Download(ADDRESS, ticket).run() == ["PASS"], case
+            except RuntimeError:
+                assert case[2] > 5, case  # It may stop waiting, but has to leave the run open.
+        assert client.Download(ADDRESS, ticket).run() == ["PASS"], case
+
+
 def check_restart():
     """The server is down for a moment in the middle of a trial."""
     with running_server():
@@ -89,4 +127,5 @@ def running_server():
 with running_server():
     check_campaigns()
     check_largest_file()
+    check_outages()
 check_restart()
