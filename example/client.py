@@ -10,6 +10,8 @@ import time
 import zlib
 
 BUGS = ["trusts-checks", "appends-repeats", "keeps-cut-piece", "compares-only-size", "retries-twice"]
+MAX_FAULTS = 6  # in one trial
+PATIENCE = 60  # how many times to try a server that's away, a second apart
 
 
 class Cut(Exception):
@@ -34,7 +36,7 @@ def send(address, request):
 
 def ask(address, request):
     """Returns the lines of a reply that's text. Every request is safe to send again."""
-    for _ in range(10):
+    for _ in range(PATIENCE):
         try:
             with send(address, request) as stream:
                 lines = [read_words(stream)]
@@ -64,8 +66,14 @@ class Download:
                     return verdict
             except (Cut, OSError):
                 cuts += 1
-                if cuts > (2 if self.bug == "retries-twice" else 50):
+                if self.bug == "retries-twice" and cuts > 2:
                     return ask(self.address, f"GIVEUP {self.ticket}")[0]
+
+                # Past the trial's own faults, it's an outage. GIVEUP would blame the client for it.
+                if cuts > MAX_FAULTS + PATIENCE:
+                    raise RuntimeError("the server isn't answering")
+                if cuts > MAX_FAULTS:
+                    time.sleep(1)
 
         checksum = hashlib.sha256(b"".join(self.pieces)).hexdigest()
         return ask(self.address, f"DONE {self.ticket} {checksum}")[0]

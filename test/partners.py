@@ -96,7 +96,7 @@ def check_outages():
             try:
                 assert client.Download(ADDRESS, ticket).run() == ["PASS"], case
             except RuntimeError:
-                assert case[2] > 5, case  # It may stop waiting, but has to leave the run open.
+                assert case[2] > 30, case  # It may stop waiting, but has to leave the run open.
         assert client.Download(ADDRESS, ticket).run() == ["PASS"], case
 
 
