@@ -95,6 +95,19 @@ test "later trials find a bug that needs two faults together" {
   expect campaign.reproduced_faults() == ["cut@first,replace@last"]
 }
 
+test "once every pair is covered, trials still bring new files and new combinations" {
+  var campaign = Campaign()
+  for _ in 0..7 { _ = campaign.take_turn([]) }
+
+  later = List.filled_by(40, _ => {
+    _ = campaign.replay(numbered(819))  // This drops the open run, to save downloading it.
+    campaign.next().trial
+  })
+
+  expect Set.of(later.map(trial => trial.file)).size >= 35
+  expect Set.of(later.map(trial => trial.faults_label())).size >= 20
+}
+
 test "a client that fails with no faults gets that one reproduction" {
   var campaign = Campaign()
   for _ in 0..12 { _ = campaign.take_turn([[]]) }

@@ -33,3 +33,19 @@ test "a trial tests as many untested pairs as fit" (passed: List<List<Fault>>, s
     expect not wanted.all(fault => judged_faults(trial_of(819, wanted)).has(fault))
   }
 }
+
+test "a trial never has all the faults of a known failure" (
+  failures: List<(Fault, Fault, Fault)>,
+  seed: Int,
+) {
+  var coverage = Coverage()
+  for earlier in 1..=each(0, 7) {
+    coverage.record(judged(Trial { ..coverage.choose(earlier), file: 819 }, passes: true))
+  }
+
+  // Besides some at random, it knows of one that's part of the trial that it would have chosen.
+  known = failures.map(((a, b, c)) => trial_of(819, [a, b, c]).faults)
+    + [copy coverage.choose(seed).faults.first_items(each(1..=6))]
+  chosen = coverage.choose(seed, known).faults
+  expect not known.any(faults => faults.all(fault => chosen.has(fault)))
+}
