@@ -4,7 +4,10 @@
 - **The brief names no download protocol,** so this program defines one. If partners already speak another, the wire format and the rules for requests have to change to match it.
 - **Who may use the server?** The brief doesn't say. Anyone who can reach it may start a campaign, and a campaign's random key keeps it private.
 - **Is silence a failure?** Not here, since a slow client looks just like one that has crashed. Whatever runs the client has to say when it has given up.
-- **Should a fault that never arrived be sent again?** The server can't tell what arrived. It counts a fault as sent once the reply is saved, and never sends it twice, since that would make a trial's faults depend on the client. So if a client hangs up early, or the network or the server really fails during a reply, the client can pass without having met that fault. It can't be failed because of it.
+- **Should a fault that never arrived be sent again?** The server can't tell what arrived. It counts a fault as sent once the reply is saved, and never sends it twice, since that would make a trial's faults depend on the client. So if a client hangs up early, or the network or the server really fails during a reply, the client can pass without having met that fault. It can't be failed because of it. A client that takes one piece on each connection, and never checks it, is told that it passed `damage@middle` and `damage@last`. The alternative is to count a pair only if the client's next request shows that it got as far as the fault, but then a client that always starts over would never cover some pairs.
+- **Is one pass enough for a pair?** It is here, although a bug may need a certain file. A cut of the first piece delivers part of its bytes on only 406 of the 900 files, and only odd files keep their size when replaced. So `covered` can miss a bug that more trials would find. The alternative is to ask for several passes, on files of each kind.
+- **Should a reproduction have to fail twice?** Here once is enough. So one stray `GIVEUP` is reported as a reproduction with six faults, which the client passes when it's replayed. Two in a row leave the campaign `blocked` for good, and a later failure with no faults isn't listed, even for another reason. The alternative is to run a reproduction again before reporting it.
+- **Should a campaign's requests be limited?** Only `JOIN` is. Every request but `REPORT` saves the whole campaign, which is about 90 KB when it's full, and a `GET` can send 8 MiB. That matters if strangers can reach the server.
 
 ## Rules that must always hold
 1. My client is never failed for something that the protocol allows.
