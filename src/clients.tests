@@ -9,12 +9,14 @@ pub type Bug =
   | keeps_cut_piece
   | leaves_cut_bytes  // It asks for the piece again, but doesn't take the part out of its file.
   | keeps_old_version
+  | quits_in_middle_line  // It gives up at a cut inside the middle piece's PIECE line.
 
 pub type Client {
   bugs: List<Bug>,
   pub readonly version: Int? = none,
   pub readonly total: Int = 0,
   pub readonly pieces: List<List<u8>> = [],
+  pub readonly has_quit: Bool = false,
   stray_bytes: List<u8> = [],
 }
 
@@ -68,4 +70,7 @@ pub fn Client.receive(edit self, reply: [u8]) {
       else => panic("unexpected line: {line}")
     }
   }
+
+  is_in_middle_line = reply[at..].starts_with("P") and 0 < @pieces.size < @total - 1
+  if is_in_middle_line and @bugs.has(:quits_in_middle_line) { @has_quit = true }
 }

@@ -31,7 +31,9 @@ fn replay(key: Str, number: Int) -> Text { ticket_in(ask("joiner", "REPLAY {key}
 
 // Makes the client's next request on a new connection. Returns the verdict, if that's the answer.
 fn take_step(edit client: Client, ticket: Str, connection: Str = "client") -> Text? {
-  request = if client.is_done() {
+  request = if client.has_quit {
+    "GIVEUP {ticket}"
+  } else if client.is_done() {
     "DONE {ticket} {codec.hex(client.checksum())}"
   } else if client.version is some(version) {
     "GET {ticket} {version} {client.pieces.size}"
@@ -324,6 +326,21 @@ test "a client that leaves part of a cut piece in its file is shown a cut that i
     }
 
     expect report_without(key, "passed").any(line => line.starts_with("PAIR cut@"))
+  })
+}
+
+test "a client that gives up inside the middle piece's line is told that it failed cut@middle" {
+  set_time_limit(120s)
+  with_server(() => {
+    client = Client([:quits_in_middle_line])
+    expect finish(replay(join(), 100_31), client) == "FAIL gave_up the client gave up"
+
+    key = join()
+    while report_without(key, "passed")[0] != "STATUS covered" {
+      _ = finish(next_ticket(key), client)
+    }
+
+    expect report_without(key, "passed").has("PAIR cut@middle failed")
   })
 }
 
