@@ -1,21 +1,47 @@
 // These read a report as a partner would, and hold it against the partner's own diary of verdicts.
-import ./helpers { finish, judged_faults, numbered }
+import ./helpers { finish, numbered }
 import ./trials { Trial }
+import ./witnesses { Sighting, judged_sightings, sightings_in, sightings_of }
 
 type Partner {
   campaign: Campaign = Campaign(),
   passed: List<Trial> = [],
   failed: List<Trial> = [],
+  passed_forms: List<Sighting> = [],
   reported: List<Text> = [],  // the REPRODUCTION lines of the latest report
 }
 
 // Runs the next trial, with a client that passes or fails it as `passes` says.
 fn Partner.take_turn(edit self, passes: fn(Trial) -> Bool) {
   trial = numbered(@campaign.next().trial.number())
+  tested = judged_sightings(trial)
+  untested = all_faults.filter(fault => @says("PAIR {fault.label()} untested"))
+  if not untested.is_empty() and not @says("STATUS shrinking") {
+    expect tested.any(it => untested.has(it.fault) and not @passed_forms.has(it))
+  }
+
   has_passed = passes(trial)
   finish(edit @campaign, has_passed)
-  if has_passed { @passed.push(trial) } else { @failed.push(trial) }
+  if has_passed {
+    @passed.push(trial)
+    @passed_forms.append(tested)
+  } else {
+    @failed.push(trial)
+  }
+
   @check_report()
+}
+
+fn Partner.says(self, line: Str) -> Bool { report(@campaign).lines().has(line) }
+
+// Takes turns until the first report that says `covered`.
+fn Partner.cover(edit self, max_turns: Int, passes: fn(Trial) -> Bool) {
+  for _ in 0..max_turns {
+    @take_turn(passes)
+    if @says("STATUS covered") { return }
+  }
+
+  panic("the campaign wasn't covered in {max_turns} trials")
 }
 
 fn Partner.lines(self, prefix: Str) -> List<Text> {
@@ -31,7 +57,7 @@ fn Partner.check_report(edit self) {
   pairs = all_faults.map(fault => {
     outcome = if reproduced.has([fault]) {
       "failed"
-    } else if @passed.any(trial => judged_faults(trial).has(fault)) {
+    } else if sightings_of(fault).all(it => @passed_forms.has(it)) {
       "passed"
     } else {
       "untested"
@@ -73,6 +99,22 @@ fn has_faults_of(trial: Trial, number: Int) -> Bool {
   numbered(number).faults.all(fault => trial.faults.has(fault))
 }
 
+test "a correct client is covered within 28 trials, which show it all 28 forms" {
+  var partner = Partner {}
+  partner.cover(28, _ => true)
+  expect partner.lines("PAIR ").count(line => line.ends_with(" passed")) == 20
+  expect Set.of(partner.passed_forms).size == 28
+}
+
+test "a client that fails on just one form has failed its pair when it's first covered" {
+  set_time_limit(5m)
+  weakness = each(all_faults.flat_map(fault => sightings_of(fault)))
+  var partner = Partner {}
+  partner.cover(100, trial => not sightings_in(trial).has(weakness))
+  expect partner.lines("PAIR ").filter(line => not line.ends_with(" passed"))
+    == ["PAIR {weakness.fault.label()} failed"]
+}
+
 test "every reproduction is listed, and only a fault that fails alone is a failed pair" {
   var partner = Partner {}
   for _ in 0..100 {
@@ -90,7 +132,7 @@ test "every reproduction is listed, and only a fault that fails alone is a faile
 
 test "a pair that has been passed is failed once it has a reproduction of its own" {
   var partner = Partner {}
-  for _ in 0..7 { partner.take_turn(_ => true) }
+  partner.cover(28, _ => true)
   expect partner.lines("PAIR cut@last") == ["PAIR cut@last passed"]
 
   for _ in 0..12 { partner.take_turn(trial => not has_faults_of(trial, 819_51)) }
