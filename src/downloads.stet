@@ -73,6 +73,13 @@ fn pieces_before(stage: Stage, attachment: Attachment) -> Int {
   }
 }
 
+// The version that one of a trial's faults strikes, and how many of its pieces come before that.
+pub fn place_of(trial: Trial, fault: Fault) -> (Attachment, Int) {
+  replacements = trial.faults.count(it => it.kind is :replace and it.code() < fault.code())
+  attachment = Attachment(trial.file, replacements + 1)
+  (attachment, pieces_before(fault.stage, attachment))
+}
+
 // Where the next reply stops, and the fault that stops it.
 fn Download.next_stop(self, attachment: Attachment) -> (Int, Fault?) {
   // Even a clean download pauses after the middle piece, so that every one has a resume stage.

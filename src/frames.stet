@@ -6,6 +6,7 @@ import crc
 import random
 import ./attachments { Attachment }
 import ./downloads { Reply }
+import ./trials { Fault }
 
 // Damage adds this to a FILE line's version, which gives one that no file reaches.
 const version_damage = 100
@@ -64,6 +65,23 @@ fn Frame.cut_short(self, edit rng: random.Rng) -> List<u8> {
   bytes
 }
 
+// The frame that suffers the fault of a reply whose pieces end at `stop`.
+fn struck_frame(attachment: Attachment, stop: Int, fault: Fault) -> Frame {
+  if fault.stage.is_file_line() { return file_frame(attachment) }
+  piece_frame(attachment, if fault.kind is :repeat { stop - 1 } else { stop })
+}
+
+// This leaves out the other faults, so a fault stays the same while its trial shrinks.
+fn generator_for(attachment: Attachment, fault: Fault) -> random.Rng {
+  attachments.generator(attachment.file, :fault, 0, fault.code())
+}
+
+// As much of the struck frame as a cut lets through.
+pub fn cut_frame(attachment: Attachment, stop: Int, fault: Fault) -> List<u8> {
+  var rng = generator_for(attachment, fault)
+  struck_frame(attachment, stop, fault).cut_short(edit rng)
+}
+
 // What becomes of the connection after a reply.
 pub type Afterward = stay_open | close
 
@@ -76,22 +94,17 @@ pub fn write<E>(reply: Reply, send: fn([u8]) fails E) -> Afterward fails E {
   for index in start..stop { send(piece_frame(attachment, index).encode()) }
 
   if reply.fault is some(fault) {
-    struck = if strikes_file_line {
-      file_frame(attachment)
-    } else {
-      piece_frame(attachment, if fault.kind is :repeat { stop - 1 } else { stop })
-    }
-
-    // This leaves out the other faults, so a fault stays the same while its trial shrinks.
-    var rng = attachments.generator(attachment.file, :fault, 0, fault.code())
     match fault.kind {
       :cut => {
-        send(struck.cut_short(edit rng))
+        send(cut_frame(attachment, stop, fault))
         return :close
       }
       :replace => return :close
-      :damage => send(struck.damaged(edit rng))
-      :repeat => send(struck.encode())
+      :damage => {
+        var rng = generator_for(attachment, fault)
+        send(struck_frame(attachment, stop, fault).damaged(edit rng))
+      }
+      :repeat => send(struck_frame(attachment, stop, fault).encode())
     }
   }
 
