@@ -12,7 +12,7 @@ A request is one line of words, of at most 256 bytes, that ends with LF or CR LF
 
 A ticket stands for one run of one trial, and works until the campaign's next run starts. It contains the key, so keep it private too.
 
-`NEXT` picks the pairs of fault and stage that the client has passed least often. After a failure it gives smaller trials on the same file, until the client has passed with each one of the remaining faults left out. The smallest trial that the client failed is then a *reproduction*, and later trials avoid that combination of faults. So start a new campaign for each new build of the client.
+`NEXT` picks the pairs of fault and stage that the client has passed least often. While a pair is untested, each new trial tests a form (see below) that an untested pair still lacks. After a failure it gives smaller trials on the same file, until the client has passed with each one of the remaining faults left out. The smallest trial that the client failed is then a *reproduction*, and later trials avoid that combination of faults. So start a new campaign for each new build of the client.
 
 ## Downloading
 
@@ -47,6 +47,18 @@ If the version that you name isn't the latest, you get the latest from piece 0.
 
 A fault strikes at one of five stages: the FILE line that starts the download (`opening`), the `first` piece, a piece in the `middle`, the FILE line of a reply after that piece (`resume`), or the `last` piece. A reply has at most one fault, and a trial has at most six.
 
+The twenty pairs of fault and stage have 28 *forms*. Which one you meet depends on the file and its version.
+
+| Fault | Form | Stages |
+|-|-|-|
+| `cut` | Inside a line: some of the line arrives, but not its ending. | all five |
+| `cut` | Inside a piece's bytes: at least one of them arrives. | `first`, `middle`, `last` |
+| `replace` | The file keeps its size. | all five |
+| `replace` | The file's size changes. | all five |
+| `damage`, `repeat` | Each has just one. | all five |
+
+A cut may also fall just before a line or just after a PIECE line. That counts for no form.
+
 ## Verdicts
 
 `DONE` and `GIVEUP` are answered with `PASS` or `FAIL reason explanation…`, and so is a `GET` that breaks a rule. The verdict is then the answer to every request with that ticket, so if you lose it, ask again.
@@ -79,7 +91,7 @@ Everything else is allowed. A client may take as long as it likes, hang up at an
 | `blocked` | The client has failed a trial with no faults. Mend that first. |
 | `covered` | No pair is untested. Further trials bring new files and new combinations. |
 
-A pair's result is `failed` if that fault alone is a reproduction, `passed` if the client has passed a trial that had it with no `replace` after it, and otherwise `untested`. A later `replace` makes the client drop its pieces, so the checksum can't show what the fault did to them.
+A pair's result is `failed` if that fault alone is a reproduction, `passed` if the client has passed each of its forms, in a trial from `NEXT` with no `replace` after it, and otherwise `untested`. A later `replace` makes the client drop its pieces, so the checksum can't show what the fault did to them.
 
 In a reproduction, `number` is the trial to give to `REPLAY`, `faults` lists its faults with commas between them (or is `none`), and `original` is the trial that it was shrunk from. The reason is the one for which the client failed the reproduction.
 

@@ -51,11 +51,12 @@ pub fn Campaign.next(edit self, quota: Size = max_reproductions) -> Assignment f
     succeeds and finding.is_candidate(result.trial)
   }
 
-  // Unless a failure is being shrunk, a new trial tests an untested pair while there is one.
+  // Unless a failure is being shrunk, a new trial tests a form that an untested pair lacks, while
+  // there is one.
   claim if succeeds and not (old self).awaits_verdict() and @shrinking is none {
     if any fault in all_faults { @is_untested(fault) } {
       any fault in result.trial.faults {
-        @is_untested(fault) and coverage.puts_to_test(result.trial, fault)
+        @is_untested(fault) and @coverage.would_gain(result.trial, fault)
       }
     }
   }
@@ -107,9 +108,9 @@ pub spec fn Campaign.reproduces(self, faults: [Fault]) -> Bool {
   any finding in @reproductions { finding.run.download.trial.faults == faults }
 }
 
-// Whether the client has neither passed a test of this fault nor failed on it alone.
+// Whether the client has neither passed every form of this fault nor failed on it alone.
 pub spec fn Campaign.is_untested(self, fault: Fault) -> Bool {
-  @coverage.passes(fault) == 0 and not @reproduces([fault])
+  not @coverage.has_passed(fault) and not @reproduces([fault])
 }
 
 fn Campaign.start(edit self, trial: Trial, is_replay: Bool) -> Assignment {

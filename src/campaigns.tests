@@ -1,6 +1,7 @@
 import ./downloads { Download }
-import ./helpers { finish, judged_faults, numbered, trial_of }
+import ./helpers { finish, numbered, trial_of }
 import ./trials { Fault, all_faults }
+import ./witnesses { judged_sightings, sightings_of }
 
 fn Campaign.total_passes(self) -> Int { all_faults.sum(fault => @coverage.passes(fault)) }
 
@@ -12,7 +13,8 @@ test "the next trial stays the same until it has a verdict" {
 
   finish(edit campaign, passes: true)
   second = campaign.next()
-  expect second.serial == 2 and not second.trial.faults.any(fault => first.trial.faults.has(fault))
+  expect second.serial == 2 and second.trial != first.trial
+  expect not second.trial.faults.any(fault => campaign.coverage.has_passed(fault))
 }
 
 test "a verdict that's asked for again is counted once" {
@@ -50,7 +52,7 @@ test "bugs that hide one another are all found, and the other pairs are all pass
 
   expect campaign.reproduced_faults()
     == ["cut@resume", "damage@first", "damage@last", "damage@middle"]
-  expect all_faults.count(fault => campaign.coverage.passes(fault) > 0) == 16
+  expect all_faults.count(fault => campaign.coverage.has_passed(fault)) == 16
 }
 
 // Runs the next trial for a client whose requests are all right, but which spoils its copy of the
@@ -74,7 +76,7 @@ fn expect_all_found(weaknesses: [Fault]) {
     expect weaknesses.all(fault => campaign.coverage.passes(fault) == 0)
 
     found = campaign.reproductions.map(finding => finding.trial().faults)
-    if all_faults.all(fault => campaign.coverage.passes(fault) > 0 or found.has([fault])) { return }
+    if all_faults.all(fault => campaign.coverage.has_passed(fault) or found.has([fault])) { return }
   }
 
   panic("some pairs were never tested")
@@ -97,7 +99,7 @@ test "later trials find a bug that needs two faults together" {
 
 test "once every pair is covered, trials still bring new files and new combinations" {
   var campaign = Campaign()
-  for _ in 0..7 { _ = campaign.take_turn([]) }
+  for _ in 0..12 { _ = campaign.take_turn([]) }
 
   later = List.filled_by(40, _ => {
     _ = campaign.replay(numbered(819))  // This drops the open run, to save downloading it.
@@ -125,22 +127,23 @@ test "a candidate that's dropped for a replay is given again, and isn't reported
   expect campaign.shrinking?.trial() == failed and campaign.reproductions.is_empty()
 }
 
-test "each new trial tests an untested pair while there is one, and each finding was failed" (
+test "each new trial tests an untested form while there is one, and each finding was failed" (
   causes: [(Fault, Fault?); 3],
 ) {
   set_time_limit(5m)
   bugs = causes.map(((one, other)) => trial_of(819, [one, other else one]).faults)
-  var campaign = Campaign(), failed = List<Trial>(), untested = all_faults
+  var campaign = Campaign(), failed = List<Trial>()
+  var untested = all_faults.flat_map(fault => sightings_of(fault))
   for _ in 0..16 {
     was_shrinking = campaign.shrinking is not none
     (trial, passes) = campaign.take_turn(bugs)
-    tested = judged_faults(trial)
-    expect was_shrinking or untested.is_empty() or tested.any(fault => untested.has(fault))
+    tested = judged_sightings(trial)
+    expect was_shrinking or untested.is_empty() or tested.any(it => untested.has(it))
 
-    if passes { untested.retain(fault => not tested.has(fault)) } else { failed.push(trial) }
+    if passes { untested.retain(it => not tested.has(it)) } else { failed.push(trial) }
     for finding in campaign.reproductions {
       expect failed.has(finding.trial()) and bugs.has(finding.trial().faults)
-      untested.retain(fault => not finding.trial().faults.has(fault))
+      untested.retain(it => not finding.trial().faults.has(it.fault))
     }
   }
 }

@@ -1,22 +1,63 @@
 // Which pairs of fault and stage a client has got through, and the choice of its next trial.
 import random
 import server/store
+import ./forms { Form }
 import ./runs { Run }
 import ./trials { Fault, Trial, all_faults, max_faults }
 
-// For each fault's code, how many passed runs put that fault to the test. A failed run counts for
-// nothing, because one bug may have hidden another.
-pub type Coverage { passes_by_code: Map<Int, Size> = Map() }
+// A failed run counts for nothing, because one bug may have hidden another.
+pub type Coverage {
+  // For each fault's code, how many passed runs put that fault to the test, in any form or none.
+  passes_by_code: Map<Int, Size> = Map(),
+  passed_forms: Set<(Fault, Form)> = Set(),
+}
 
-pub Coverage is store.Row
+pub Coverage is store.Row {
+  version = 2
+
+  // Version 1 didn't note a pass's form, so it only shows that of a pair which has just one.
+  fn upgrade(take old: CoverageV1) -> Coverage {
+    passed = all_faults.filter(fault => {
+      fault.kind is :damage | :repeat and old.passes_by_code.has(fault.code())
+    })
+
+    Coverage {
+      passes_by_code: old.passes_by_code,
+      passed_forms: Set.of(passed.map(fault => (fault, Form.only))),
+    }
+  }
+}
+
+data CoverageV1 { passes_by_code: Map<Int, Size> = Map() }
+
+pub CoverageV1 is store.Row
 
 pub fn Coverage.new() -> Coverage {
-  claim every fault: Fault { result.passes(fault) == 0 }
+  claim every fault: Fault { not result.has_passed(fault) }
+  claim every fault: Fault {
+    every form: Form { not result.has_passed_form(fault, form) }
+  }
 
   Coverage {}
 }
 
 pub fn Coverage.passes(self, fault: Fault) -> Size { @passes_by_code.get(fault.code()) else 0 }
+
+pub fn Coverage.has_passed_form(self, fault: Fault, form: Form) -> Bool {
+  @passed_forms.has((fault, form))
+}
+
+pub fn Coverage.has_passed(self, fault: Fault) -> Bool {
+  // These are PROTOCOL.md's 28 forms.
+  claim result == match fault.kind {
+    :cut => @has_passed_form(fault, :in_line)
+      and (fault.stage is :opening | :resume or @has_passed_form(fault, :in_bytes))
+    :replace => @has_passed_form(fault, :same_size) and @has_passed_form(fault, :new_size)
+    :damage | :repeat => @has_passed_form(fault, :only)
+  }
+
+  forms.forms_of(fault).all(form => @has_passed_form(fault, form))
+}
 
 pub fn Coverage.record(edit self, run: Run) {
   claim is_credited(old self, run, self)
@@ -25,13 +66,16 @@ pub fn Coverage.record(edit self, run: Run) {
   sent = run.faults_sent()
   for at, fault in sent {
     invariant every it: Fault {
-      (@passes(it) > 0)
-        == ((old self).passes(it) > 0
-          or (sent[..at].has(it) and puts_to_test(run.download.trial, it)))
+      every form: Form {
+        @has_passed_form(it, form)
+          == ((old self).has_passed_form(it, form)
+            or (sent[..at].has(it) and tested_form(run.download.trial, it) == form))
+      }
     }
 
     if sent.any(other => hides(other, fault)) { continue }
     @passes_by_code[fault.code()] = @passes(fault) + 1
+    if forms.form_in(run.download.trial, fault) is some(form) { @passed_forms.add((fault, form)) }
   }
 }
 
@@ -41,27 +85,42 @@ fn hides(later: Fault, earlier: Fault) -> Bool {
 }
 
 // Whether the final checksum would show what this fault did to the client's file.
-pub spec fn puts_to_test(trial: Trial, fault: Fault) -> Bool {
+spec fn puts_to_test(trial: Trial, fault: Fault) -> Bool {
   trial.faults.has(fault)
     and every other in trial.faults { not (other.kind is :replace and other.code() > fault.code()) }
 }
 
-// A pair has been passed just when it had been before, or this run passed a test of it.
+// The form in which the trial puts this fault to the test, if it does.
+spec fn tested_form(trial: Trial, fault: Fault) -> Form? {
+  if puts_to_test(trial, fault) { forms.form_in(trial, fault) } else { none }
+}
+
+// A form has been passed just when it had been before, or this run passed a test of it.
 pub spec fn is_credited(before: Coverage, run: Run, after: Coverage) -> Bool {
   every fault: Fault {
-    (after.passes(fault) > 0)
-      == (before.passes(fault) > 0
-        or (run.has_passed() and puts_to_test(run.download.trial, fault)))
+    every form: Form {
+      after.has_passed_form(fault, form)
+        == (before.has_passed_form(fault, form)
+          or (run.has_passed() and tested_form(run.download.trial, fault) == form))
+    }
   }
 }
 
-// Whether the client has neither passed a test of this fault nor failed on it alone.
+// Whether the client has neither passed every form of this fault nor failed on it alone.
 pub spec fn Coverage.is_untested(self, fault: Fault, known_failures: [List<Fault>]) -> Bool {
-  @passes(fault) == 0 and not known_failures.has([fault])
+  not @has_passed(fault) and not known_failures.has([fault])
+}
+
+// Whether the trial tests this fault in a form that the client has yet to pass.
+pub spec fn Coverage.would_gain(self, trial: Trial, fault: Fault) -> Bool {
+  tested_form(trial, fault) is some(form)
+    and forms.forms_of(fault).has(form)
+    and not @has_passed_form(fault, form)
 }
 
 // Fills a trial with the least tested faults. The seed picks the file and breaks ties, so once
-// everything is covered, later trials still bring new files and new combinations.
+// everything is covered, later trials still bring new files and new combinations. Until then, the
+// file is one that gives an untested pair a form that it lacks.
 //
 // It avoids every combination of faults in `known_failures`, which would only find the same bug
 // again and hide the others. And it puts no replacement after a fault that has yet to be passed.
@@ -70,14 +129,14 @@ pub fn Coverage.choose(self, seed: Int, known_failures: [List<Fault>] = []) -> T
 
   claim if any fault in all_faults { @is_untested(fault, known_failures) } {
     any fault in result.faults {
-      @is_untested(fault, known_failures) and puts_to_test(result, fault)
+      @is_untested(fault, known_failures) and @would_gain(result, fault)
     }
   }
 
   var rng = random.new(seed), ranked = all_faults, chosen = List<Fault>()
   file = rng.between(100, 999)
   rng.shuffle(edit ranked)
-  ranked.sort_by(fault => @passes(fault))
+  ranked.sort_by(fault => if @has_passed(fault) { @passes(fault) } else { -1 })
 
   // The first pair to be chosen is an untested one, if there is any.
   spec has_untested = any fault in ranked { @is_untested(fault, known_failures) }
@@ -92,7 +151,7 @@ pub fn Coverage.choose(self, seed: Int, known_failures: [List<Fault>] = []) -> T
         and every other in chosen { not hides(other, chosen[0]) }
     }
 
-    prove if has_untested and chosen.is_empty() { @passes(fault) == 0 }
+    prove if has_untested and chosen.is_empty() { not @has_passed(fault) }
     if chosen.size == max_faults { break }
     if chosen.any(other => @clash(other, fault)) { continue }
     if not known_failures.any(known => completes(known, chosen, fault)) { chosen.push(fault) }
@@ -105,12 +164,34 @@ pub fn Coverage.choose(self, seed: Int, known_failures: [List<Fault>] = []) -> T
     every other in faults { not hides(other, chosen[0]) }
   }
 
-  Trial { file, faults }
+  drawn = Trial { file, faults }
+  lead = chosen.first() else return drawn
+  lacking = forms.forms_of(lead).filter(form => not @has_passed_form(lead, form))
+  if lacking.is_empty() { return drawn }
+
+  trial = moved_to_show(drawn, lead, lacking)
+  prove if has_untested { puts_to_test(trial, lead) }
+  prove if has_untested { @would_gain(trial, lead) }
+  trial
+}
+
+// The same faults on the first file, counting on from the trial's own, where `fault` takes one of
+// the wanted forms.
+fn moved_to_show(trial: Trial, fault: Fault, wanted: [Form]) -> Trial {
+  claim result.faults == trial.faults
+  claim forms.form_in(result, fault) is some(form) and wanted.has(form)
+
+  for step in 0..900 {
+    moved = Trial { ..trial, file: 100 + (trial.file - 100 + step) % 900 }
+    if forms.form_in(moved, fault) is some(form) and wanted.has(form) { return moved }
+  }
+
+  panic("every form is on some file")
 }
 
 // Whether one of the two has yet to be passed, and the other would hide it.
 fn Coverage.clash(self, a: Fault, b: Fault) -> Bool {
-  (hides(a, b) and @passes(b) == 0) or (hides(b, a) and @passes(a) == 0)
+  (hides(a, b) and not @has_passed(b)) or (hides(b, a) and not @has_passed(a))
 }
 
 // Whether `fault` is the one part of `combination` that isn't chosen yet.

@@ -1,10 +1,11 @@
 import ./helpers { judged, judged_faults, numbered, trial_of }
+import ./witnesses { judged_sightings, sightings_of }
 
-fn Coverage.untested(self) -> List<Fault> { all_faults.filter(fault => @passes(fault) == 0) }
+fn Coverage.untested(self) -> List<Fault> { all_faults.filter(fault => not @has_passed(fault)) }
 
-test "seven passed trials cover all twenty pairs" {
+test "twelve passed trials cover all twenty pairs" {
   var coverage = Coverage()
-  for seed in 1..=7 { coverage.record(judged(coverage.choose(seed), passes: true)) }
+  for seed in 0..12 { coverage.record(judged(coverage.choose(seed), passes: true)) }
   expect all_faults.size == 20 and coverage.untested() == []
 }
 
@@ -12,16 +13,20 @@ test "a run that failed or hasn't ended covers nothing" {
   var coverage = Coverage()
   coverage.record(judged(numbered(819_11_22), passes: false))
   coverage.record(Run(numbered(819_11_22)))
-  expect coverage.untested() == all_faults
+  expect coverage == Coverage()
 }
+
+// Unlike file 819, it changes its size when it's replaced.
+const small_even_file = 282
 
 test "a trial tests as many untested pairs as fit" (passed: List<List<Fault>>, seed: Int) {
   var coverage = Coverage()
-  for faults in passed { coverage.record(judged(trial_of(819, faults), passes: true)) }
+  earlier = passed.flat_map(faults => [trial_of(819, faults), trial_of(small_even_file, faults)])
+  for it in earlier { coverage.record(judged(it, passes: true)) }
 
   untested = coverage.untested()
-  tested = passed.flat_map(faults => judged_faults(trial_of(819, faults)))
-  expect untested == all_faults.filter(fault => not tested.has(fault))
+  tested = earlier.flat_map(it => judged_sightings(it))
+  expect untested == all_faults.filter(fault => not sightings_of(fault).all(it => tested.has(it)))
 
   trial = coverage.choose(seed)
   included = trial.faults.filter(fault => untested.has(fault))

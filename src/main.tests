@@ -301,10 +301,10 @@ fn report_without(key: Str, result: Str) -> List<Text> {
 
 fn next_ticket(key: Str) -> Text { ticket_in(ask("joiner", "NEXT {key}")) }
 
-test "a careful client covers every pair in seven trials, and no other campaign is touched" {
+test "a careful client covers every pair in twelve trials, and no other campaign is touched" {
   with_server(() => {
     (key, other_key) = (join(), join())
-    for _ in 0..7 {
+    for _ in 0..12 {
       expect report_without(key, "passed")[0] == "STATUS exploring"
       expect finish(next_ticket(key), Client()) == "PASS"
     }
@@ -372,7 +372,7 @@ test "a failure is reported once it has been shrunk, even across power failures"
     expect report_without(key, "untested").filter(line => not line.ends_with("passed")) == [
       "STATUS exploring",
       "PAIR replace@resume failed",
-      "REPRODUCTION 72143 replace@resume 721111231344351 {reason}",
+      "REPRODUCTION 72143 replace@resume 721111222435152 {reason}",
       "END",
     ]
     expect finish(replay(key, 72143), Client([:keeps_old_version])) == "FAIL {reason}"
@@ -473,5 +473,58 @@ test "whatever fails, a failure that the client was told of is kept" {
     status = report_without(key, "untested")
     expect status == ["STATUS shrinking", "END"]
       or (status == ["STATUS exploring", "END"] and not reply.starts_with("FAIL"))
+  })
+}
+
+// A data folder that was written before pairs had forms, by the build that saved/0001 describes.
+const old_data = embed "old_data/"
+
+// A covered campaign of the example client with its bug compares-only-size.
+const old_covered_key = "8e825481c886cb52a39b0eb10d5350b6"
+
+fn with_old_data(scene: fn()) {
+  scenarios.run(main, autostart: false, settings: ["--listen", "127.0.0.1:8090"], () => {
+    for (name, contents) in old_data { scenarios.write_file("data/{name}", contents) }
+    start([])
+    scene()
+  })
+}
+
+test "an old campaign keeps its reproductions, and has to pass its cuts and replacements again" {
+  set_time_limit(120s)
+  with_old_data(() => {
+    wrong = "wrong_checksum the checksum isn't that of the file's latest version"
+    skipped = "skipped_piece asked to resume version 2 at piece 116, but piece 110"
+    reproductions: List<Text> = [
+      "REPRODUCTION 72143 replace@resume 721111231344351 {wrong}",
+      "REPRODUCTION 37723 replace@first 377131422233342 {wrong}",
+      "REPRODUCTION 79753 replace@last 797121424313353 {skipped} hadn't been sent intact",
+      "END",
+    ]
+    report = report_without(old_covered_key, "passed")
+    expect report[11..] == reproductions
+    expect report[..11] == [
+      "STATUS exploring",
+      "PAIR cut@opening untested",
+      "PAIR replace@opening untested",
+      "PAIR cut@first untested",
+      "PAIR replace@first failed",
+      "PAIR cut@middle untested",
+      "PAIR replace@middle untested",
+      "PAIR cut@resume untested",
+      "PAIR replace@resume failed",
+      "PAIR cut@last untested",
+      "PAIR replace@last failed",
+    ]
+
+    while report_without(old_covered_key, "passed")[0] != "STATUS covered" {
+      expect finish(next_ticket(old_covered_key), Client()) == "PASS"
+    }
+
+    power_loss()
+    start([])
+    close("reader")
+    later = report_without(old_covered_key, "passed")
+    expect later[0] == "STATUS covered" and later[4..] == reproductions
   })
 }

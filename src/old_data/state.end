@@ -1,0 +1,2 @@
+
+2953394391 65087 162 2 1913
