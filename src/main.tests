@@ -379,6 +379,33 @@ test "a failure is reported once it has been shrunk, even across power failures"
   })
 }
 
+test "one stray GIVEUP isn't a reproduction" {
+  set_time_limit(120s)
+  with_server(() => {
+    key = join()
+    _ = ask("client", "GIVEUP {next_ticket(key)}")
+    while report_without(key, "passed")[0] == "STATUS shrinking" {
+      expect finish(next_ticket(key), Client()) == "PASS"
+    }
+
+    expect not ask("reader", "REPORT {key}").contains("REPRODUCTION")
+  })
+}
+
+test "two stray GIVEUPs in a row don't block the campaign" {
+  with_server(() => {
+    key = join()
+    for _ in 0..2 { _ = ask("client", "GIVEUP {next_ticket(key)}") }
+    expect ask("joiner", "NEXT {key}") == "TRIAL 641 {key}.3"
+    expect finish("{key}.3", Client()) == "PASS"
+    expect report_without(key, "untested") == [
+      "STATUS exploring",
+      "UNCONFIRMED 641 none 641131421314254 gave_up the client gave up",
+      "END",
+    ]
+  })
+}
+
 test "a client that fails with no faults is told that it's blocked" {
   with_server(() => {
     key = join()
