@@ -149,6 +149,15 @@ pub fn Campaign.answer(edit self, serial: Size, action: Action) -> Answer fails 
     is_known(old self, finding.run) or identical(@run, finding.run)
   }
 
+  // A new reproduction is a trial that the client had failed before, and has just failed again.
+  claim if @reproductions != old @reproductions {
+    @reproductions.last() is some(added)
+      and @reproductions == old @reproductions + [added]
+      and (old self).awaits_verdict()
+      and @run == added.run
+      and (old @shrinking)?.trial() == added.trial()
+  }
+
   if serial != @serial { fail Refusal.expired_ticket }
   var run = @run else fail Refusal.expired_ticket
   was_open = run.verdict is none

@@ -84,7 +84,8 @@ fn Partner.check_report(edit self) {
 fn Partner.check_reproduction(self, line: Str) -> List<Fault> {
   [_, number, faults, original, "gave_up", ..] = line.words().list() else panic("bad line: {line}")
   (trial, found_in) = (trial_named(number), trial_named(original))
-  expect @failed.has(trial) and @failed.has(found_in) and faults == trial.faults_label()
+  expect @failed.count(it => it == trial) >= 2
+  expect @failed.has(found_in) and faults == trial.faults_label()
   expect trial.file == found_in.file and trial.faults.all(fault => found_in.faults.has(fault))
   for left_out in trial.faults {
     expect @passed.has(Trial { ..trial, faults: trial.faults.filter(fault => fault != left_out) })
