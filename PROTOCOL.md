@@ -12,7 +12,9 @@ A request is one line of words, of at most 256 bytes, that ends with LF or CR LF
 
 A ticket stands for one run of one trial, and works until the campaign's next run starts. It contains the key, so keep it private too.
 
-`NEXT` picks the pairs of fault and stage that the client has passed least often. While a pair is untested, each new trial tests a form (see below) that an untested pair still lacks. After a failure it gives smaller trials on the same file, until the client has passed with each one of the remaining faults left out. The smallest trial that the client failed is then a *reproduction*, and later trials avoid that combination of faults. So start a new campaign for each new build of the client.
+`NEXT` picks the pairs of fault and stage that the client has passed least often. While a pair is untested, each new trial tests a form (see below) that an untested pair still lacks. After a failure it gives smaller trials on the same file, until the client has passed with each one of the remaining faults left out. It then gives the smallest trial that the client failed once more, with a new ticket, and that verdict ends the search:
+- If the client fails again, for any reason, the trial is a *reproduction*, and later trials avoid that combination of faults. So start a new campaign for each new build of the client.
+- If the client passes, that's a pass like any other, and the earlier failure is *unconfirmed*. It doesn't fail a pair, block the campaign or count toward `full`, and later trials don't avoid it.
 
 ## Downloading
 
@@ -77,23 +79,24 @@ Everything else is allowed. A client may take as long as it likes, hang up at an
 
 ## The report
 
-`REPORT key` is answered with a STATUS line, a PAIR line for each of the twenty pairs, a line for each reproduction, and `END`:
+`REPORT key` is answered with a STATUS line, a PAIR line for each of the twenty pairs, a line for each reproduction, a line for each of the latest 20 unconfirmed failures (oldest first), and `END`:
 
     STATUS status
     PAIR fault@stage result
     REPRODUCTION number faults original reason explanation…
+    UNCONFIRMED number faults original reason explanation…
     END
 
 | Status | Meaning |
 |-|-|
 | `exploring` | Some pairs are untested. |
-| `shrinking` | The client has failed, and the next trials look for a reproduction. |
-| `blocked` | The client has failed a trial with no faults. Mend that first. |
+| `shrinking` | The client has failed, and the next trials look for a reproduction. This lasts until the smallest failed trial has had its second verdict. |
+| `blocked` | A trial with no faults is a reproduction. Mend that first. |
 | `covered` | No pair is untested. Further trials bring new files and new combinations. |
 
 A pair's result is `failed` if that fault alone is a reproduction, `passed` if the client has passed each of its forms, in a trial from `NEXT` with no `replace` after it, and otherwise `untested`. A later `replace` makes the client drop its pieces, so the checksum can't show what the fault did to them.
 
-In a reproduction, `number` is the trial to give to `REPLAY`, `faults` lists its faults with commas between them (or is `none`), and `original` is the trial that it was shrunk from. The reason is the one for which the client failed the reproduction.
+In a reproduction, `number` is the trial to give to `REPLAY`, `faults` lists its faults with commas between them (or is `none`), and `original` is the trial that it was shrunk from. The reason is that of the client's second failure. An UNCONFIRMED line has the same fields, for the failure that didn't repeat.
 
 ## Errors
 

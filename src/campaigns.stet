@@ -6,6 +6,7 @@ import ./runs { Action, Answer, Run }
 import ./trials { Fault, Trial, all_faults }
 
 const max_reproductions = 200
+const max_unconfirmed = 20
 
 // Why a request isn't carried out. None of these counts against the client.
 pub type Refusal = unknown_key | unknown_trial | expired_ticket | full | too_many
@@ -17,6 +18,7 @@ pub type Campaign {
   pub readonly coverage: Coverage = Coverage(),
   pub readonly shrinking: Finding? = none,
   pub readonly reproductions: List<Finding> = [],
+  pub readonly unconfirmed: List<Finding> = [],  // failures that didn't repeat, oldest first
 }
   claim every finding in @reproductions { finding.is_minimal() }
 
@@ -24,6 +26,7 @@ pub Campaign is store.Row
 
 pub fn Campaign.new() -> Campaign {
   claim result.run is none and result.shrinking is none and result.reproductions.is_empty()
+  claim result.unconfirmed.is_empty() and result.coverage == Coverage()
   claim every fault: Fault { result.is_untested(fault) }
 
   Campaign {}
@@ -48,7 +51,7 @@ pub fn Campaign.next(edit self, quota: Size = max_reproductions) -> Assignment f
   }
 
   claim if not (old self).awaits_verdict() and @shrinking is some(finding) {
-    succeeds and finding.is_candidate(result.trial)
+    succeeds and (finding.is_candidate(result.trial) or finding.is_rerun(result.trial))
   }
 
   // Unless a failure is being shrunk, a new trial tests a form that an untested pair lacks, while
@@ -69,10 +72,7 @@ pub fn Campaign.next(edit self, quota: Size = max_reproductions) -> Assignment f
 }
 
 fn Campaign.choose_trial(self, quota: Size) -> Trial fails Refusal {
-  if @shrinking is some(finding) {
-    return finding.next_candidate() else panic("a finished search becomes a reproduction")
-  }
-
+  if @shrinking is some(finding) { return finding.next_candidate() else finding.trial() }
   if @reproductions.size >= quota { fail Refusal.full }
   @coverage.choose(seed: @serial, known_failures: @reproductions.map(it => it.trial().faults))
 }
@@ -101,6 +101,7 @@ spec fn has_same_results(a: Campaign, b: Campaign) -> Bool {
   identical(a.coverage, b.coverage)
     and identical(a.shrinking, b.shrinking)
     and identical(a.reproductions, b.reproductions)
+    and identical(a.unconfirmed, b.unconfirmed)
 }
 
 // Whether a reproduction has exactly these faults.
@@ -168,21 +169,36 @@ pub fn Campaign.answer(edit self, serial: Size, action: Action) -> Answer fails 
 }
 
 // Whether the run has taken the search for a reproduction one step on. No failure is forgotten, no
-// reproduction is lost or made up, and a search that's over doesn't linger.
+// reproduction is lost or made up, and a search ends with its rerun and no sooner.
 spec fn has_searched(before: Campaign, run: Run, after: Campaign) -> Bool {
-  keeps_reproductions = after.reproductions == before.reproductions
-  if after.shrinking is some(finding) {
-    return findings.follows(before.shrinking, run, finding)
-      and finding.next_candidate() is not none
-      and keeps_reproductions
+  if before.shrinking is some(finding) and finding.is_rerun(run.trial()) {
+    return after.shrinking is none and has_filed(before, finding, run, after)
   }
 
-  latest_failure: Run? = if run.has_failed() { run } else { before.shrinking?.run }
-  smallest = latest_failure else return keeps_reproductions
-  if before.reproduces(smallest.trial().faults) { return keeps_reproductions }
-  after.reproductions.last() is some(added)
-    and after.reproductions == before.reproductions + [added]
-    and findings.follows(before.shrinking, run, added)
+  after.reproductions == before.reproductions
+    and after.unconfirmed == before.unconfirmed
+    and match after.shrinking {
+      some(finding) => findings.follows(before.shrinking, run, finding)
+      none => before.shrinking is none and run.has_passed()
+    }
+}
+
+// A pass leaves the earlier failure among the latest 20 that are unconfirmed. A second failure
+// makes a reproduction, unless there's one with the same faults.
+spec fn has_filed(before: Campaign, finding: Finding, rerun: Run, after: Campaign) -> Bool {
+  if rerun.has_passed() {
+    return after.reproductions == before.reproductions
+      and after.unconfirmed == before.unconfirmed.last_items(19) + [finding]
+  }
+
+  after.unconfirmed == before.unconfirmed
+    and if before.reproduces(rerun.trial().faults) {
+      after.reproductions == before.reproductions
+    } else {
+      after.reproductions.last() is some(added)
+        and after.reproductions == before.reproductions + [added]
+        and findings.follows(finding, rerun, added)
+    }
 }
 
 spec fn is_known(campaign: Campaign, run: Run) -> Bool {
@@ -192,17 +208,27 @@ spec fn is_known(campaign: Campaign, run: Run) -> Bool {
 
 fn Campaign.learn_from(edit self, run: Run) {
   @coverage.record(run)
-  if edit @shrinking is some(finding) {
+  if @shrinking is some(finding) and finding.is_rerun(run.trial()) {
+    @end_search(finding, run)
+  } else if edit @shrinking is some(finding) {
     finding.record(run)
   } else if run.has_failed() {
     @shrinking = Finding(run)
   }
+}
 
-  finished = @shrinking else return
-  if finished.next_candidate() is not none { return }
+fn Campaign.end_search(edit self, take finding: Finding, rerun: Run) {
+  proved require finding.is_rerun(rerun.trial())
+
+  @shrinking = none
+  if rerun.has_passed() {
+    @unconfirmed = @unconfirmed.last_items(max_unconfirmed - 1) + [finding]
+    return
+  }
+
+  finding.record(rerun)
 
   // A failure with no faults can't be avoided, so it may be found many times.
-  is_new = @reproductions.all(known => known.trial().faults != finished.trial().faults)
-  if is_new { @reproductions.push(finished) }
-  @shrinking = none
+  is_new = @reproductions.all(known => known.trial().faults != finding.trial().faults)
+  if is_new { @reproductions.push(finding) }
 }

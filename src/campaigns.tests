@@ -127,6 +127,43 @@ test "a candidate that's dropped for a replay is given again, and isn't reported
   expect campaign.shrinking?.trial() == failed and campaign.reproductions.is_empty()
 }
 
+test "a replay of the smallest failure doesn't stand in for its rerun" {
+  var campaign = Campaign()
+  while campaign.take_turn([[]]).0.faults.size > 0 {}
+  rerun = campaign.next().trial
+  _ = campaign.replay(rerun)
+  finish(edit campaign, passes: each(true, false))
+
+  expect campaign.next().trial == rerun and campaign.shrinking?.trial() == rerun
+  expect campaign.reproductions.is_empty() and campaign.unconfirmed.is_empty()
+}
+
+test "a rerun ends the search, even if it fails at another point than before" {
+  var campaign = Campaign()
+  first = campaign.next().trial
+  _ = campaign.take_turn([first.faults])
+  while campaign.next().trial != first { _ = campaign.take_turn([]) }
+
+  // If a first failure came this early, the search would try these two faults by themselves.
+  for _ in 0..2 { _ = campaign.answer(campaign.serial, :get(none)) }
+  _ = campaign.answer(campaign.serial, :give_up)
+  expect campaign.shrinking is none and campaign.reproduced_faults() == [first.faults_label()]
+}
+
+test "an unconfirmed failure doesn't count toward the quota, and later trials don't avoid it" {
+  var campaign = Campaign()
+  suspect = numbered(819_54).faults
+  _ = campaign.take_turn([suspect])
+  while campaign.next().trial != campaign.shrinking?.trial() { _ = campaign.take_turn([suspect]) }
+  _ = campaign.take_turn([])
+  expect campaign.unconfirmed.map(finding => finding.trial().faults) == [suspect]
+  expect campaign.coverage.has_passed(suspect[0])
+  expect campaign.next(quota: 1) succeeds
+
+  later = List.filled_by(20, _ => campaign.take_turn([]).0)
+  expect later.any(trial => trial.faults.has(suspect[0]))
+}
+
 test "each new trial tests an untested form while there is one, and each finding was failed" (
   causes: [(Fault, Fault?); 3],
 ) {

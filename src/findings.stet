@@ -79,7 +79,7 @@ spec fn is_part_of(part: Trial, whole: Trial) -> Bool {
   part.file == whole.file and every fault in part.faults { whole.faults.has(fault) }
 }
 
-// The smaller trial to run next, or none when the search is over.
+// The smaller trial to run next, or none when there's none left.
 pub fn Finding.next_candidate(self) -> Trial? {
   claim if result is none { @is_minimal() }
   claim if result is some(candidate) { @is_candidate(candidate) }
@@ -101,15 +101,20 @@ pub fn Finding.next_candidate(self) -> Trial? {
   none
 }
 
+// Whether a run of this trial ends the search, by showing whether the smallest failure repeats.
+pub fn Finding.is_rerun(self, trial: Trial) -> Bool {
+  @next_candidate() is none and trial == @trial()
+}
+
 // This is why a search ends. Whether the client passes or fails a candidate, that trial is never
-// one again, and a trial has at most 63 smaller parts.
+// one again, and a trial has at most 63 smaller parts. After those, there's just the rerun.
 pub spec fn Finding.is_candidate(self, trial: Trial) -> Bool {
   is_part_of(trial, @trial())
     and trial.faults.size < @trial().faults.size
     and not @passed.has(trial)
 }
 
-// Takes in the run of a candidate. Any failure will do, even for another reason than the first.
+// Takes in a run of the search. Any failure will do, even for another reason than the first.
 pub fn Finding.record(edit self, run: Run) {
   claim follows(old self, run, self)
 

@@ -244,7 +244,7 @@ test "nothing that a campaign is told depends on another's results" {
     alone = transcript()
     key = join()
     expect finish(next_ticket(key), Client()) == "PASS"
-    for _ in 0..2 { _ = ask("client", "GIVEUP {next_ticket(key)}") }
+    for _ in 0..3 { _ = ask("client", "GIVEUP {next_ticket(key)}") }
     report = ask("reader", "REPORT {key}")
 
     expect report.contains("REPRODUCTION") and transcript() == alone
@@ -363,9 +363,7 @@ test "a failure is reported once it has been shrunk, even across power failures"
     while report_without(key, "untested")[0] == "STATUS shrinking" {
       expect not ask("reader", "REPORT {key}").contains("REPRODUCTION")
       _ = finish(next_ticket(key), Client([:keeps_old_version]))
-      power_loss()
-      start([])
-      for connection in ["joiner", "reader"] { close(connection) }
+      restart()
     }
 
     reason = "wrong_checksum the checksum isn't that of the file's latest version"
@@ -379,16 +377,43 @@ test "a failure is reported once it has been shrunk, even across power failures"
   })
 }
 
+fn restart() {
+  power_loss()
+  start([])
+  for connection in ["joiner", "reader"] { close(connection) }
+}
+
+// Plays out the search that follows one stray GIVEUP on a campaign's first trial, and then the
+// rest.
+fn expect_stray_is_unconfirmed(key: Str) {
+  first = "641131421314254"
+  while not ask("joiner", "NEXT {key}").starts_with("TRIAL {first} ") {
+    expect report_without(key, "passed")[0] == "STATUS shrinking"
+    expect finish(next_ticket(key), Client()) == "PASS"
+  }
+
+  ticket = next_ticket(key)
+  expect ticket != "{key}.1" and report_without(key, "passed")[0] == "STATUS shrinking"
+  restart()
+  expect next_ticket(key) == ticket and report_without(key, "passed")[0] == "STATUS shrinking"
+  expect finish(ticket, Client()) == "PASS"
+
+  while report_without(key, "passed")[0] == "STATUS exploring" {
+    expect finish(next_ticket(key), Client()) == "PASS"
+  }
+
+  restart()
+  faults = "replace@opening,repeat@opening,cut@first,cut@middle,damage@resume,repeat@last"
+  expect report_without(key, "passed")
+    == ["STATUS covered", "UNCONFIRMED {first} {faults} {first} gave_up the client gave up", "END"]
+}
+
 test "one stray GIVEUP isn't a reproduction" {
   set_time_limit(120s)
   with_server(() => {
     key = join()
     _ = ask("client", "GIVEUP {next_ticket(key)}")
-    while report_without(key, "passed")[0] == "STATUS shrinking" {
-      expect finish(next_ticket(key), Client()) == "PASS"
-    }
-
-    expect not ask("reader", "REPORT {key}").contains("REPRODUCTION")
+    expect_stray_is_unconfirmed(key)
   })
 }
 
@@ -406,15 +431,14 @@ test "two stray GIVEUPs in a row don't block the campaign" {
   })
 }
 
-test "a client that fails with no faults is told that it's blocked" {
+test "a client that fails twice with no faults is blocked, for the second reason" {
   with_server(() => {
     key = join()
     for _ in 0..2 { _ = ask("client", "GIVEUP {next_ticket(key)}") }
-    expect report_without(key, "untested") == [
-      "STATUS blocked",
-      "REPRODUCTION 641 none 641131421314254 gave_up the client gave up",
-      "END",
-    ]
+    reason = "incomplete finished before piece 0 of version 1 had been sent intact"
+    expect ask("client", "DONE {next_ticket(key)} {"0".repeat(64)}") == "FAIL {reason}"
+    expect report_without(key, "untested")
+      == ["STATUS blocked", "REPRODUCTION 641 none 641131421314254 {reason}", "END"]
   })
 }
 
@@ -509,6 +533,9 @@ const old_data = embed "old_data/"
 // A covered campaign of the example client with its bug compares-only-size.
 const old_covered_key = "8e825481c886cb52a39b0eb10d5350b6"
 
+// A campaign whose client has just given up on its first trial.
+const old_shrinking_key = "e48eda3e3043372da7b64d048a63e4d3"
+
 fn with_old_data(scene: fn()) {
   scenarios.run(main, autostart: false, settings: ["--listen", "127.0.0.1:8090"], () => {
     for (name, contents) in old_data { scenarios.write_file("data/{name}", contents) }
@@ -548,10 +575,13 @@ test "an old campaign keeps its reproductions, and has to pass its cuts and repl
       expect finish(next_ticket(old_covered_key), Client()) == "PASS"
     }
 
-    power_loss()
-    start([])
-    close("reader")
+    restart()
     later = report_without(old_covered_key, "passed")
     expect later[0] == "STATUS covered" and later[4..] == reproductions
   })
+}
+
+test "a search that was saved by the old build ends with a rerun too" {
+  set_time_limit(120s)
+  with_old_data(() => expect_stray_is_unconfirmed(old_shrinking_key))
 }

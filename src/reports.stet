@@ -41,26 +41,32 @@ fn status_line(status: Status) -> Text { "STATUS {status.name}" }
 
 fn pair_line(fault: Fault, outcome: PairResult) -> Text { "PAIR {fault.label()} {outcome.name}" }
 
-fn reproduction_line(finding: Finding) -> Text {
+fn finding_line(heading: Str, finding: Finding) -> Text {
   trial = "{finding.trial().number()} {finding.trial().faults_label()}"
-  "REPRODUCTION {trial} {finding.found_in.number()} {protocol.describe(finding.mistake())}"
+  "{heading} {trial} {finding.found_in.number()} {protocol.describe(finding.mistake())}"
 }
 
 fn report_lines(campaign: Campaign) -> List<Text> {
-  // There's a line for each pair and each reproduction, and for nothing else.
-  claim result.size == 1 + all_faults.size + campaign.reproductions.size + 1
+  // There's a line for each pair, reproduction and unconfirmed failure, and for nothing else.
+  spec first_unconfirmed = 1 + all_faults.size + campaign.reproductions.size
+  claim result.size == first_unconfirmed + campaign.unconfirmed.size + 1
   claim result[0] == status_line(status_of(campaign)) and result.last() == "END"
   claim every at, fault in all_faults {
     result[1 + at] == pair_line(fault, result_of(campaign, fault))
   }
 
   claim every at, finding in campaign.reproductions {
-    result[1 + all_faults.size + at] == reproduction_line(finding)
+    result[1 + all_faults.size + at] == finding_line("REPRODUCTION", finding)
+  }
+
+  claim every at, finding in campaign.unconfirmed {
+    result[first_unconfirmed + at] == finding_line("UNCONFIRMED", finding)
   }
 
   var lines: List<Text> = [status_line(status_of(campaign))]
   for fault in all_faults { lines.push(pair_line(fault, result_of(campaign, fault))) }
-  for finding in campaign.reproductions { lines.push(reproduction_line(finding)) }
+  for finding in campaign.reproductions { lines.push(finding_line("REPRODUCTION", finding)) }
+  for finding in campaign.unconfirmed { lines.push(finding_line("UNCONFIRMED", finding)) }
   lines.push("END")
   lines
 }

@@ -3,12 +3,16 @@ import ./helpers { finish, numbered }
 import ./trials { Trial }
 import ./witnesses { Sighting, judged_sightings, sightings_in, sightings_of }
 
+data Search { original: Trial, smallest: Trial }
+
 type Partner {
   campaign: Campaign = Campaign(),
   passed: List<Trial> = [],
   failed: List<Trial> = [],
   passed_forms: List<Sighting> = [],
   reported: List<Text> = [],  // the REPRODUCTION lines of the latest report
+  search: Search? = none,
+  unconfirmed: List<Text> = [],  // a line for every search that ended in a pass
 }
 
 // Runs the next trial, with a client that passes or fails it as `passes` says.
@@ -16,7 +20,7 @@ fn Partner.take_turn(edit self, passes: fn(Trial) -> Bool) {
   trial = numbered(@campaign.next().trial.number())
   tested = judged_sightings(trial)
   untested = all_faults.filter(fault => @says("PAIR {fault.label()} untested"))
-  if not untested.is_empty() and not @says("STATUS shrinking") {
+  if not untested.is_empty() and @search is none {
     expect tested.any(it => untested.has(it.fault) and not @passed_forms.has(it))
   }
 
@@ -29,7 +33,23 @@ fn Partner.take_turn(edit self, passes: fn(Trial) -> Bool) {
     @failed.push(trial)
   }
 
+  @follow_search(trial, has_passed)
   @check_report()
+}
+
+// A search ends when its smallest failed trial has been run once more.
+fn Partner.follow_search(edit self, trial: Trial, has_passed: Bool) {
+  original = @search?.original else trial
+  if @search?.smallest == trial {
+    named = "{trial.number()} {trial.faults_label()} {original.number()}"
+    if has_passed {
+      @unconfirmed.push("UNCONFIRMED {named} gave_up the client gave up")
+    }
+
+    @search = none
+  } else if not has_passed {
+    @search = Search { original, smallest: trial }
+  }
 }
 
 fn Partner.says(self, line: Str) -> Bool { report(@campaign).lines().has(line) }
@@ -66,7 +86,7 @@ fn Partner.check_report(edit self) {
     "PAIR {fault.kind.name}@{fault.stage.name} {outcome}"
   })
 
-  status = if @campaign.shrinking is not none {
+  status = if @search is not none {
     "shrinking"
   } else if reproduced.has([]) {
     "blocked"
@@ -76,8 +96,8 @@ fn Partner.check_report(edit self) {
     "covered"
   }
 
-  expect report(@campaign)
-    == "STATUS {status}\n{pairs.join("\n")}\n{reported.map(line => "{line}\n").join("")}END"
+  body = pairs + reported + @unconfirmed.last_items(20)
+  expect report(@campaign) == "STATUS {status}\n{body.join("\n")}\nEND"
 }
 
 // Returns the faults of the line's trial.
@@ -138,6 +158,19 @@ test "a pair that has been passed is failed once it has a reproduction of its ow
 
   for _ in 0..12 { partner.take_turn(trial => not has_faults_of(trial, 819_51)) }
   expect partner.lines("PAIR cut@last") == ["PAIR cut@last failed"]
+}
+
+test "of 21 failures that didn't repeat, the latest 20 are listed in order" {
+  set_time_limit(5m)
+  var partner = Partner {}
+  for _ in 0..21 {
+    partner.take_turn(_ => false)
+    while partner.says("STATUS shrinking") { partner.take_turn(_ => true) }
+  }
+
+  expect partner.reported.is_empty()
+  expect partner.lines("UNCONFIRMED ").map(line => trial_named(line.words().list()[1]))
+    == partner.failed[1..]
 }
 
 test "however erratic the client, its report agrees with its verdicts" (passes: [Bool; 16]) {

@@ -10,12 +10,12 @@ test "the store's rule refuses to reopen a run, go back to an earlier one or los
   var open = Campaign()
   _ = open.next()
   judged = after_giving_up(open)
-  reproduced = after_giving_up(judged)
+  reproduced = after_giving_up(after_giving_up(judged))
   expect keeps_results(open, judged) and keeps_results(judged, reproduced)
   expect not keeps_results(judged, open) and not keeps_results(judged, Campaign())
 
   var emptied = Campaign()
-  for _ in 0..3 { _ = emptied.replay(open.next().trial) }
+  for _ in 0..4 { _ = emptied.replay(open.next().trial) }
   expect reproduced.reproductions.size == 1 and not keeps_results(reproduced, emptied)
 }
 
@@ -41,9 +41,9 @@ test "the store refuses to save a changed verdict or a lost reproduction" {
   _ = open.next()
   var passed = open, emptied = open
   finish(edit passed, passes: true)
-  for _ in 0..3 { _ = emptied.replay(open.next().trial) }
+  for _ in 0..4 { _ = emptied.replay(open.next().trial) }
   failed = after_giving_up(open)
-  reproduced = after_giving_up(failed)
+  reproduced = after_giving_up(after_giving_up(failed))
 
   for (earlier, later) in [(open, passed), (open, failed), (failed, reproduced)] {
     expect broken_rule(earlier, later) is none
