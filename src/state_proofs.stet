@@ -11,6 +11,8 @@ pub type Question = next | replay(Trial) | act(serial: Size, action: Action) | r
 type Outcome = assigned(Assignment) | answered(Answer) | shown(Campaign) | refused(Refusal)
 
 fn outcome_of(edit state: State, key: Str, now: Moment, question: Question) -> Outcome {
+  claim if result is :refused(reason) { has_grounds((old state).entry_for(key), question, reason) }
+
   {
     match question {
       :next => :assigned(state.use_campaign(key, now, campaign => campaign.next()).value())
@@ -22,6 +24,17 @@ fn outcome_of(edit state: State, key: Str, now: Moment, question: Question) -> O
     }
   } catch refusal {
     :refused(refusal)
+  }
+}
+
+// PROTOCOL.md's reasons for refusing a request that has a key.
+spec fn has_grounds(entry: Entry?, question: Question, reason: Refusal) -> Bool {
+  campaign = entry?.campaign else return reason is :unknown_key
+  match question {
+    :next => reason is :full and campaign.reproductions.size >= 200
+    :act(serial, _) =>
+      reason is :expired_ticket and (serial != campaign.serial or campaign.run is none)
+    :replay(_) | :report => false
   }
 }
 

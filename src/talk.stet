@@ -5,12 +5,13 @@ import net
 import server/listener
 import server/rate
 import server/rules
-import ./campaigns { Campaign, Refusal }
+import server/saved_state
+import ./campaigns { Assignment, Campaign, Refusal }
 import ./downloads { Reply }
 import ./frames
 import ./protocol { Request }
 import ./reports
-import ./state { State, database }
+import ./state { Attempt, State, database }
 import ./trials
 
 const max_line_size = 256
@@ -31,6 +32,14 @@ pub fn handle_connection(edit connection: listener.Connection) {
 
   claim before frames.write(reply, _) {
     last respond returned :download(planned) and planned == reply
+  }
+
+  // Every request goes to `respond`, and one that it accepts is sent its answer and no refusal.
+  claim after protocol.parse returned some(_) { respond called }
+  claim before listener.Connection.send(_, bytes) {
+    if last protocol.parse returned some(_) and last respond returned :lines(text) {
+      bytes == "{text}\n"
+    }
   }
 
   loop {
@@ -92,6 +101,30 @@ fn respond(request: Request, source: u64) -> Response {
     }
   }
 
+  // This refuses nothing on its own account but a JOIN that's over the limit. Each edit below says
+  // when it may refuse, and state_proofs.stet does the same for the saved state.
+  claim if fails error.Error(_) { saved_state.Database.change failed }
+  claim if fails Refusal(reason) {
+    match request {
+      :join => reason is :too_many and rate.spend returned false
+      :report(_) => reason is :unknown_key and State.campaign failed
+      :next(_) | :replay(_, _) | :act(_, _) => any change(_, _) failed Refusal(it) { it == reason }
+    }
+  }
+
+  // Nor is a refusal passed off as a reply.
+  claim if succeeds and request is :next(key) | :replay(key, _) {
+    any change<Assignment>(_, _) returned given {
+      result == :lines(protocol.trial_line(key, given))
+    }
+  }
+
+  claim if succeeds and request is :report(_) {
+    any State.campaign(_, _) returned campaign { result == :lines(reports.report(campaign)) }
+  }
+
+  claim if succeeds and request is :join { result is :lines(text) and text.starts_with("KEY ") }
+
   match request {
     :join => {
       if not rate.spend(joins, "{source}", 1) { fail Refusal.too_many }
@@ -99,16 +132,35 @@ fn respond(request: Request, source: u64) -> Response {
       database.change(rules.no_caller(), (state, tx) => state.join(key, tx.now))
       :lines("KEY {key}")
     }
-    :next(key) => :lines(protocol.trial_line(key, change(key, campaign => campaign.next())))
+    :next(key) => {
+      assignment = change(key, campaign => {
+        claim if fails { fails :full and (old campaign).reproductions.size >= 200 }
+
+        campaign.next()
+      })
+
+      :lines(protocol.trial_line(key, assignment))
+    }
     :replay(key, number) => {
       assignment = change(key, campaign => {
+        claim if fails { fails :unknown_trial and trials.from_number(number) is none }
+
         campaign.replay(trials.from_number(number) else fail Refusal.unknown_trial)
       })
 
       :lines(protocol.trial_line(key, assignment))
     }
     :act(ticket, action) => {
-      match change(ticket.key, campaign => campaign.answer(ticket.serial, action)) {
+      answer = change(ticket.key, campaign => {
+        claim if fails {
+          fails :expired_ticket
+            and (ticket.serial != (old campaign).serial or (old campaign).run is none)
+        }
+
+        campaign.answer(ticket.serial, action)
+      })
+
+      match answer {
         :reply(reply) => :download(reply)
         :verdict(verdict) => :lines(protocol.verdict_line(verdict))
       }
@@ -131,9 +183,15 @@ fn change<T: Copy + Owned>(
   key: Str,
   make_edit: pure fn(edit Campaign) -> T fails Refusal uses nothing,
 ) -> T {
-  database
-    .change(rules.no_caller(), (state, tx) => state.use_campaign(key, tx.now, make_edit))
-    .value()
+  claim if fails { saved_state.Database.change failed or Attempt.value failed }
+
+  attempt = database.change(rules.no_caller(), (state, tx) => {
+    claim if fails { fails :unknown_key and State.use_campaign failed }
+
+    state.use_campaign(key, tx.now, make_edit)
+  })
+
+  attempt.value()
 }
 
 // The listener calls this whenever a connection ends, unless handle_connection returned normally.

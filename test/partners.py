@@ -65,6 +65,16 @@ def check_largest_file():
         assert list(pool.map(download, range(40))) == [["PASS"]] * 40
 
 
+def check_many_runs():
+    """No number of runs fills a campaign."""
+    key = client.join(ADDRESS)
+    for _ in range(50):
+        with client.send(ADDRESS, "\n".join([f"REPLAY {key} 417"] * 100)) as stream:
+            assert all(client.read_words(stream)[:2] == ["TRIAL", "417"] for _ in range(100))
+    [[word, _, ticket]] = client.ask(ADDRESS, f"NEXT {key}")
+    assert (word, ticket) == ("TRIAL", f"{key}.5001")
+
+
 class Outage:
     """Stands between the client and the server. After some requests, it fails for some time."""
 
@@ -127,5 +137,6 @@ def running_server():
 with running_server():
     check_campaigns()
     check_largest_file()
+    check_many_runs()
     check_outages()
 check_restart()
