@@ -30,6 +30,7 @@ pub fn handle_connection(edit connection: listener.Connection) {
     last protocol.parse returned some(parsed) and parsed == request
   }
 
+  claim before respond(_, source) { last listener.Connection.source returned it and it == source }
   claim before frames.write(reply, _) {
     last respond returned :download(planned) and planned == reply
   }
@@ -87,6 +88,9 @@ fn respond(request: Request, source: u64) -> Response {
   claim before State.join(_, key, _) {
     any Random.bytes(size) returned bytes { size == 16 and key == codec.hex(bytes) }
   }
+
+  // Only JOIN is limited, and each address has its own allowance.
+  claim before rate.spend(_, name, _) { request is :join and name == "{source}" }
 
   // No request is refused before its campaign has had the chance to count it as use.
   claim if request is :next(_) | :replay(_, _) | :act(_, _) { change called }

@@ -5,6 +5,7 @@ import io
 import itertools
 import os
 import pathlib
+import socket
 import subprocess
 import sys
 import time
@@ -122,6 +123,20 @@ def check_restart():
             assert verdict.result() == ["PASS"], verdict.result()
 
 
+def join_from(host):
+    with socket.create_connection(ADDRESS, timeout=30, source_address=(host, 0)) as connection:
+        connection.sendall(b"JOIN\n")
+        return connection.makefile("rb").readline()
+
+
+def check_join_limit():
+    """One address that uses up its JOINs doesn't use up another's."""
+    with running_server():
+        assert all(join_from("127.0.0.1").startswith(b"KEY ") for _ in range(200))
+        assert join_from("127.0.0.1") == b"ERR too_many\n"
+        assert join_from("127.0.0.2").startswith(b"KEY ")
+
+
 @contextlib.contextmanager
 def running_server():
     command = [os.environ["PROGRAM"], "--listen", "%s:%d" % ADDRESS]
@@ -140,3 +155,4 @@ with running_server():
     check_many_runs()
     check_outages()
 check_restart()
+check_join_limit()
