@@ -1,11 +1,7 @@
 # Notes
 
 ## Open questions
-- **The brief names no download protocol,** so this program defines one. If partners already speak another, the wire format and the rules for requests have to change to match it.
-- **Who may use the server?** The brief doesn't say. Anyone who can reach it may start a campaign, and a campaign's random key keeps it private.
-- **Is silence a failure?** Not here, since a slow client looks just like one that has crashed. Whatever runs the client has to say when it has given up.
-- **Should a fault that never arrived be sent again?** The server can't tell what arrived. It counts a fault as sent once the reply is saved, and never sends it twice, since that would make a trial's faults depend on the client. So if a client hangs up early, or the network or the server really fails during a reply, the client can pass without having met that fault. It can't be failed because of it. A client that takes one piece on each connection, and never checks it, is told that it passed `damage@middle` and `damage@last`. The alternative is to count a pair only if the client's next request shows that it got as far as the fault, but then a client that always starts over would never cover some pairs.
-- **Should a campaign's requests be limited?** Only `JOIN` is. Every request but `REPORT` saves the whole campaign, which is about 90 KB when it's full, and a `GET` can send 8 MiB. That matters if strangers can reach the server.
+None.
 
 ## Rules that must always hold
 1. My client is never failed for something that the protocol allows.
@@ -18,8 +14,9 @@
 
 ## Other rules
 PROTOCOL.md has the rules for requests, verdicts, reports and quotas. Besides those:
+- A fault counts as sent once its reply is saved, even if the network or the server then fails.
 - A `damage` fault spoils both the check and what it covers: one bit of a piece, or the version in a FILE line.
-- An odd-numbered file keeps its size when it's replaced. An even-numbered one gets a new size.
+- An odd-numbered file keeps its size when it's replaced. An even-numbered one has its size drawn again.
 - A file is replaced before its last piece is sent, so nobody ever has all of an old version.
 - Even a trial with no faults takes two `GET`s, because the first reply stops after the middle piece.
 - While shrinking, a failure for any reason counts, even if the first failure had another.
