@@ -48,6 +48,13 @@ test "a trial never has all the faults of a known failure" (
     coverage.record(judged(Trial { ..coverage.choose(earlier), file: 819 }, passes: true))
   }
 
+  // One file can't show every form, so this stands in for the rest of a covered campaign.
+  if each(false, true) {
+    for fault in all_faults {
+      for form in forms.forms_of(fault) { coverage.passed_forms.add((fault, form)) }
+    }
+  }
+
   // Besides some at random, it knows of one that's part of the trial that it would have chosen.
   known = failures.map(((a, b, c)) => trial_of(819, [a, b, c]).faults)
     + [copy coverage.choose(seed).faults.first_items(each(1..=6))]
