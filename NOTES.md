@@ -1,7 +1,7 @@
 # Notes
 
 ## Open questions
-None.
+- Should a `FOLLOW` that gets `ERR full` use any of its address's limit? The ticket only says that an unknown key uses none. For now it uses none either, since the limit is on campaigns that start. So it gets `ERR full` even when the address is over its limit.
 
 ## Rules that must always hold
 1. My client is never failed for something that the protocol allows.
@@ -11,20 +11,24 @@ None.
 5. Every search ends, and my client has passed with any one fault of the reproduction left out.
 6. While a pair of fault and stage is untested, each new trial tests a form that an untested pair still lacks. A pair is `passed` only if my client passed every form of it, and `failed` only if my client failed on it alone. A trial tests a fault only if no replacement comes after it.
 7. A verdict that I was given never changes, even if the server crashes, and nobody without my key can see or disturb my results.
+8. The list of a campaign that follows another has every reproduction of the old campaign, and every entry that wasn't `passed` there. The new campaign is never `covered` until it has given my client a verdict on each entry.
+9. An entry is `passed` only if my client passed that very trial in this campaign. A failure in an older campaign never counts toward a reproduction in this one.
+10. Following a campaign changes none of its results, and neither key opens the other's campaign.
 
 ## Other rules
-PROTOCOL.md has the rules for requests, verdicts, reports and quotas. Besides those:
+PROTOCOL.md has the rules for requests, verdicts, rechecks, reports and quotas. Besides those:
 - A fault counts as sent once its reply is saved, even if the network or the server then fails.
 - A `damage` fault spoils both the check and what it covers: one bit of a piece, or the version in a FILE line.
 - An odd-numbered file keeps its size when it's replaced. An even-numbered one has its size drawn again.
 - A file is replaced before its last piece is sent, so nobody ever has all of an old version.
 - Even a trial with no faults takes two `GET`s, because the first reply stops after the middle piece.
 - While shrinking, a failure for any reason counts, even if the first failure had another.
-- The trials of a search, including its last, aren't new ones in the sense of rule 6, so they needn't have an untested pair.
+- Rechecks and the trials of a search, including its last, aren't new trials in the sense of rule 6, so they needn't have an untested pair.
 - A search whose faults already have a reproduction still ends with a second run, but failing that adds no line to the report.
 - A reproduction that was saved after just one failure stays in the report.
 - A failed trial covers none of its pairs, since one bug may have hidden another.
 - A replacement comes after another fault in a new trial only once the client has passed every form of that fault.
 - In a campaign that was saved before pairs had forms, the earlier passes of `cut` and `replace` count for no form.
-- Two campaigns whose clients behave alike are given the same trials.
+- Two campaigns with the same list, whose clients behave alike, are given the same trials.
 - A passed `REPLAY` doesn't take a reproduction off the report.
+- A `blocked` campaign still gives its untested entries, and can be followed.
