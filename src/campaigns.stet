@@ -2,6 +2,7 @@
 import server/store
 import ./coverage { Coverage }
 import ./findings { Finding }
+import ./rechecks { Rechecks }
 import ./runs { Action, Answer, Run }
 import ./trials { Fault, Trial, all_faults }
 
@@ -19,17 +20,19 @@ pub type Campaign {
   pub readonly shrinking: Finding? = none,
   pub readonly reproductions: List<Finding> = [],
   pub readonly unconfirmed: List<Finding> = [],  // failures that didn't repeat, oldest first
+  pub readonly rechecks: Rechecks = Rechecks(),
 }
   claim every finding in @reproductions { finding.is_minimal() }
 
 pub Campaign is store.Row
 
-pub fn Campaign.new() -> Campaign {
+// `list` has the trials to recheck before any new one.
+pub fn Campaign.new(list: [Trial] = []) -> Campaign {
   claim result.run is none and result.shrinking is none and result.reproductions.is_empty()
   claim result.unconfirmed.is_empty() and result.coverage == Coverage()
   claim every fault: Fault { result.is_untested(fault) }
 
-  Campaign {}
+  Campaign { rechecks: Rechecks(list) }
 }
 
 // A run that a client has been given.
@@ -54,10 +57,12 @@ pub fn Campaign.next(edit self, quota: Size = max_reproductions) -> Assignment f
     succeeds and (finding.is_candidate(result.trial) or finding.is_rerun(result.trial))
   }
 
-  // Unless a failure is being shrunk, a new trial tests a form that an untested pair lacks, while
-  // there is one.
-  claim if succeeds and not (old self).awaits_verdict() and @shrinking is none {
-    if any fault in all_faults { @is_untested(fault) } {
+  // Unless a failure is being shrunk, the rechecks come first. After those, a new trial tests a
+  // form that an untested pair lacks, while there is one.
+  claim if not (old self).awaits_verdict() and @shrinking is none {
+    if @rechecks.due() is some(trial) {
+      succeeds and result.trial == trial
+    } else if succeeds and any fault in all_faults { @is_untested(fault) } {
       any fault in result.trial.faults {
         @is_untested(fault) and @coverage.would_gain(result.trial, fault)
       }
@@ -73,6 +78,7 @@ pub fn Campaign.next(edit self, quota: Size = max_reproductions) -> Assignment f
 
 fn Campaign.choose_trial(self, quota: Size) -> Trial fails Refusal {
   if @shrinking is some(finding) { return finding.next_candidate() else finding.trial() }
+  if @rechecks.due() is some(trial) { return trial }
   if @reproductions.size >= quota { fail Refusal.full }
   @coverage.choose(seed: @serial, known_failures: @reproductions.map(it => it.trial().faults))
 }
@@ -214,6 +220,8 @@ fn Campaign.learn_from(edit self, run: Run) {
     finding.record(run)
   } else if run.has_failed() {
     @shrinking = Finding(run)
+  } else {
+    @rechecks.settle(:passed)
   }
 }
 
@@ -221,6 +229,7 @@ fn Campaign.end_search(edit self, take finding: Finding, rerun: Run) {
   proved require finding.is_rerun(rerun.trial())
 
   @shrinking = none
+  @rechecks.settle(if rerun.has_passed() { :unconfirmed } else { :failed })
   if rerun.has_passed() {
     @unconfirmed = @unconfirmed.last_items(max_unconfirmed - 1) + [finding]
     return

@@ -195,3 +195,82 @@ test "a campaign stops choosing trials at its quota of reproductions" {
   expect campaign.next(quota: 2) fails :full
   expect campaign.replay(numbered(819)).trial == numbered(819)
 }
+
+fn rechecking(numbers: [Int]) -> Campaign { Campaign(numbers.map(number => numbered(number))) }
+
+fn Campaign.outcomes(self) -> List<rechecks.Outcome> { @rechecks.entries.map(it => it.outcome) }
+
+// Expects this trial to be the next, and passes or fails it.
+fn Campaign.expect_turn(edit self, number: Int, passes: Bool) {
+  expect @next().trial.number() == number
+  finish(edit self, passes)
+}
+
+test "the entries come first and in order, and their passes count toward the pairs" {
+  var campaign = rechecking([819_54, 819_22, 819])
+  for at, number in [819_54, 819_22, 819] {
+    expect campaign.outcomes()[at..].all(outcome => outcome is :untested)
+    campaign.expect_turn(number, passes: true)
+  }
+
+  expect campaign.outcomes() == [:passed, :passed, :passed]
+  expect all_faults.filter(fault => campaign.coverage.has_passed(fault))
+    == numbered(819_22_54).faults
+  expect campaign.next().trial.faults.size == 6
+}
+
+test "an entry that fails is untested until its search ends, and the last run settles it" {
+  var campaign = rechecking([819_22_54, 819_41])
+  for (number, passes) in [(819_22_54, false), (819_54, false), (819, true)] {
+    campaign.expect_turn(number, passes)
+    expect campaign.outcomes() == [:untested, :untested]
+  }
+
+  passes = each(true, false)
+  campaign.expect_turn(819_54, passes)
+  expect campaign.outcomes() == [if passes { :unconfirmed } else { :failed }, :untested]
+  expect (campaign.reproductions + campaign.unconfirmed).map(finding => finding.found_in)
+    == [numbered(819_22_54)]
+  expect campaign.next().trial == numbered(819_41)
+}
+
+test "an entry with the faults of a reproduction is still given, and fails without adding one" {
+  var campaign = rechecking([819_54, 287_54])
+  for file in [819, 287] {
+    campaign.expect_turn(file * 100 + 54, passes: false)
+    campaign.expect_turn(file, passes: true)
+    campaign.expect_turn(file * 100 + 54, passes: false)
+  }
+
+  expect campaign.outcomes() == [:failed, :failed]
+  expect campaign.reproductions.map(finding => finding.trial()) == [numbered(819_54)]
+}
+
+test "an entry's number in another entry's search neither settles it nor changes its result" {
+  var campaign = rechecking([819_54, 819_22_54, 819])
+  campaign.expect_turn(819_54, passes: true)
+  for (number, passes) in [(819_22_54, false), (819_54, false), (819, true), (819_54, false)] {
+    campaign.expect_turn(number, passes)
+  }
+
+  expect campaign.outcomes() == [:passed, :failed, :untested]
+  for _ in 0..2 { campaign.expect_turn(819, passes: false) }
+  expect campaign.outcomes() == [:passed, :failed, :failed]
+}
+
+test "a replay doesn't settle an entry, and a recheck that it drops is given again" {
+  var campaign = rechecking([819_54])
+  dropped = campaign.next()
+  _ = campaign.replay(dropped.trial)
+  finish(edit campaign, passes: each(true, false))
+
+  expect campaign.outcomes() == [:untested] and campaign.shrinking is none
+  expect campaign.next() == Assignment { serial: 3, trial: dropped.trial }
+}
+
+test "a recheck's verdict that's asked for again doesn't settle the next entry" {
+  var campaign = rechecking([819_54, 819_22])
+  campaign.expect_turn(819_54, passes: true)
+  finish(edit campaign, passes: true)
+  expect campaign.outcomes() == [:passed, :untested]
+}
