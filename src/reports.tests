@@ -13,14 +13,20 @@ type Partner {
   reported: List<Text> = [],  // the REPRODUCTION lines of the latest report
   search: Search? = none,
   unconfirmed: List<Text> = [],  // a line for every search that ended in a pass
+  list: List<Trial> = [],
+  settled: List<Text> = [],  // the results of the entries whose turns are over
 }
+
+fn partner_rechecking(list: [Trial]) -> Partner { Partner { campaign: Campaign(list), list } }
 
 // Runs the next trial, with a client that passes or fails it as `passes` says.
 fn Partner.take_turn(edit self, passes: fn(Trial) -> Bool) {
   trial = numbered(@campaign.next().trial.number())
   tested = judged_sightings(trial)
   untested = all_faults.filter(fault => @says("PAIR {fault.label()} untested"))
-  if not untested.is_empty() and @search is none {
+  if @search is none and @list.get(@settled.size) is some(entry) {
+    expect trial == entry
+  } else if not untested.is_empty() and @search is none {
     expect tested.any(it => untested.has(it.fault) and not @passed_forms.has(it))
   }
 
@@ -47,9 +53,16 @@ fn Partner.follow_search(edit self, trial: Trial, has_passed: Bool) {
     }
 
     @search = none
+    @settle(if has_passed { "unconfirmed" } else { "failed" })
   } else if not has_passed {
     @search = Search { original, smallest: trial }
+  } else if @search is none {
+    @settle("passed")
   }
+}
+
+fn Partner.settle(edit self, result: Str) {
+  if @settled.size < @list.size { @settled.push(result) }
 }
 
 fn Partner.says(self, line: Str) -> Bool { report(@campaign).lines().has(line) }
@@ -90,13 +103,19 @@ fn Partner.check_report(edit self) {
     "shrinking"
   } else if reproduced.has([]) {
     "blocked"
+  } else if @settled.size < @list.size {
+    "rechecking"
   } else if pairs.any(line => line.ends_with(" untested")) {
     "exploring"
   } else {
     "covered"
   }
 
-  body = pairs + reported + @unconfirmed.last_items(20)
+  var body = pairs + reported + @unconfirmed.last_items(20)
+  for at, trial in @list {
+    body.push("RECHECK {trial.number()} {trial.faults_label()} {@settled.get(at) else "untested"}")
+  }
+
   expect report(@campaign) == "STATUS {status}\n{body.join("\n")}\nEND"
 }
 
@@ -178,4 +197,37 @@ test "however erratic the client, its report agrees with its verdicts" (passes: 
   var partner = Partner {}
   partner.check_report()
   for has_passed in passes { partner.take_turn(_ => has_passed) }
+}
+
+test "so does that of a campaign with a list, whose entries turn up in one another's searches" (
+  passes: [Bool; 16],
+) {
+  set_time_limit(5m)
+  var partner = partner_rechecking([819_54, 819_22_54, 819, 819_22].map(it => numbered(it)))
+  partner.check_report()
+  for has_passed in passes { partner.take_turn(_ => has_passed) }
+}
+
+test "a campaign that has passed every pair isn't covered while an entry is untested" {
+  var earlier = Partner {}
+  earlier.cover(28, _ => true)
+
+  var partner = partner_rechecking(earlier.passed + [numbered(819)])
+  for _ in earlier.passed { partner.take_turn(_ => true) }
+  expect partner.lines("PAIR ").all(line => line.ends_with(" passed"))
+  expect partner.says("STATUS rechecking")
+
+  partner.take_turn(_ => true)
+  expect partner.says("STATUS covered")
+}
+
+test "a blocked campaign says so while entries are untested, and still gives them" {
+  var partner = partner_rechecking([numbered(819), numbered(819_54)])
+  for _ in 0..2 { partner.take_turn(_ => false) }
+  expect partner.says("STATUS blocked")
+  expect partner.lines("RECHECK ")
+    == ["RECHECK 819 none failed", "RECHECK 81954 repeat@last untested"]
+
+  partner.take_turn(_ => true)
+  expect partner.says("STATUS blocked") and partner.says("RECHECK 81954 repeat@last passed")
 }
