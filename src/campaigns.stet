@@ -8,6 +8,7 @@ import ./trials { Fault, Trial, all_faults }
 
 const max_reproductions = 200
 const max_unconfirmed = 20
+const max_rechecks = 200
 
 // Why a request isn't carried out. None of these counts against the client.
 pub type Refusal = unknown_key | unknown_trial | expired_ticket | full | too_many
@@ -89,6 +90,20 @@ pub fn Campaign.replay(edit self, trial: Trial) -> Assignment {
   claim result.trial == trial and has_started(old self, result, self) and @is_replay
 
   @start(trial, is_replay: true)
+}
+
+// The trials that a campaign which follows this one has to recheck.
+pub fn Campaign.list_to_follow(self) -> List<Trial> fails Refusal {
+  list = @rechecks.next_list(@failures(), max_rechecks)
+  if list.size > max_rechecks { fail Refusal.full }
+  list
+}
+
+// The reproductions, and then the smallest failure of any search that's under way.
+fn Campaign.failures(self) -> List<Trial> {
+  var failures = @reproductions.map(finding => finding.trial())
+  if @shrinking is some(finding) { failures.push(finding.trial()) }
+  failures
 }
 
 // Whether a run that the server chose is still open.

@@ -274,3 +274,50 @@ test "a recheck's verdict that's asked for again doesn't settle the next entry" 
   finish(edit campaign, passes: true)
   expect campaign.outcomes() == [:passed, :untested]
 }
+
+fn Campaign.listed_numbers(self) -> List<Int> { @list_to_follow().map(trial => trial.number()) }
+
+test "the list to follow has the reproductions, the search's smallest failure and the old list" {
+  var campaign = rechecking([819_11, 819_22_54, 819_41, 287_21_33])
+  campaign.expect_turn(819_11, passes: true)
+  while campaign.rechecks.due() != numbered(287_21_33) {
+    _ = campaign.take_turn([numbered(819_54).faults, numbered(819_41).faults])
+  }
+
+  for number in [287_21_33, 287_33] { campaign.expect_turn(number, passes: false) }
+  expect campaign.listed_numbers() == [819_54, 819_41, 287_33, 819_11, 819_22_54, 287_21_33]
+}
+
+test "an unconfirmed failure or a failed replay adds nothing to the list" {
+  var campaign = Campaign()
+  for _ in 0..2 { _ = campaign.answer(campaign.next().serial, :give_up) }
+  campaign.expect_turn(641, passes: true)
+  _ = campaign.replay(numbered(819_54))
+  finish(edit campaign, passes: false)
+  expect campaign.unconfirmed.size == 1 and campaign.listed_numbers() == []
+}
+
+test "a list holds 200, and is refused when one more can't be dropped" {
+  numbers = List.filled_by(200, at => (700 + at) * 100 + 54)
+  var campaign = rechecking(numbers)
+  expect campaign.listed_numbers() == numbers
+
+  passed = each(0, 1, 2)
+  for number in numbers[..passed] { campaign.expect_turn(number, passes: true) }
+  for _ in 0..3 { _ = campaign.take_turn([[]]) }
+  if passed == 0 {
+    expect campaign.list_to_follow() fails :full
+  } else {
+    expect campaign.listed_numbers() == [700 + passed] + numbers[..passed - 1] + numbers[passed..]
+  }
+}
+
+test "a campaign gives all its entries before it's full" {
+  var campaign = rechecking([819_54, 819_22])
+  while campaign.rechecks.due() is not none {
+    finish(edit campaign, passes: campaign.next(quota: 2).trial.faults.is_empty())
+  }
+
+  expect campaign.outcomes() == [:failed, :failed]
+  expect campaign.next(quota: 2) fails :full
+}

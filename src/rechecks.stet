@@ -23,3 +23,18 @@ pub fn Rechecks.settle(edit self, outcome: Outcome) {
   at = @entries.find_where(it => it.outcome is :untested) else return
   @entries[at].outcome = outcome
 }
+
+// The list for the campaign that follows: the failures, and then these entries, each once. It's
+// longer than `limit` only if there's nothing more to drop.
+pub fn Rechecks.next_list(self, failures: [Trial], limit: Size) -> List<Trial> {
+  var list = List<Trial>()
+  for trial in failures { list.push_unique(trial) }
+  for entry in @entries { list.push_unique(entry.trial) }
+
+  needed = failures + @entries.filter(it => it.outcome is not :passed).map(it => it.trial)
+  for at in reverse 0..list.size {
+    if list.size > limit and not needed.has(list[at]) { list.remove(at) }
+  }
+
+  list
+}
