@@ -7,14 +7,37 @@ A request is one line of words, of at most 256 bytes, that ends with LF or CR LF
 | Request | Reply | |
 |-|-|-|
 | `JOIN` | `KEY key` | Starts a campaign. Keep the key private. |
+| `FOLLOW key` | `KEY newkey` | Starts a campaign that first rechecks the failures of that one (see below). |
 | `NEXT key` | `TRIAL number ticket` | Runs the trial that the server chooses. Until that run has a verdict, you get the same ticket again. |
 | `REPLAY key number` | `TRIAL number ticket` | Runs the trial with that number. It's judged, but doesn't count toward the campaign. An unfinished run is dropped without a verdict. |
 
 A ticket stands for one run of one trial, and works until the campaign's next run starts. It contains the key, so keep it private too.
 
 `NEXT` picks the pairs of fault and stage that the client has passed least often. While a pair is untested, each new trial tests a form (see below) that an untested pair still lacks. After a failure it gives smaller trials on the same file, until the client has passed with each one of the remaining faults left out. It then gives the smallest trial that the client failed once more, with a new ticket, and that verdict ends the search:
-- If the client fails again, for any reason, the trial is a *reproduction*, and later trials avoid that combination of faults. So start a new campaign for each new build of the client.
+- If the client fails again, for any reason, the trial is a *reproduction*, and later trials avoid that combination of faults. So start a new campaign for each new build of the client, by `FOLLOW`.
 - If the client passes, that's a pass like any other, and the earlier failure is *unconfirmed*. It doesn't fail a pair, block the campaign or count toward `full`, and later trials don't avoid it.
+
+## Rechecking
+
+`FOLLOW` starts a campaign as `JOIN` does, with nothing passed or failed, but with a *list* of trials to recheck. The list has, in this order:
+1. The old campaign's reproductions, in its report's order.
+2. The smallest failed trial of its search, if one is under way.
+3. Its own list, in order, whatever the results, so that a bug which comes back is caught.
+
+A number is listed once, at its first place, and UNCONFIRMED lines add nothing. A list holds 200 at most. To make it fit, entries that were `passed` in the old list are dropped, last first, unless they also came from 1 or 2. If that isn't enough, the answer is `ERR full`, and no campaign starts.
+
+`FOLLOW` counts as use of the old campaign, even when it's refused. It changes nothing else there, so an open ticket still works. From then on the two are independent.
+
+Unless a search is under way, `NEXT` gives the first untested entry, even if it has the faults of a reproduction. New trials begin when none is left.
+
+| Result | Meaning |
+|-|-|
+| `untested` | The entry hasn't had its turn, or the search that it started hasn't ended. |
+| `passed` | The client passed it. That counts toward the pairs like any pass from `NEXT`. |
+| `failed` | The client failed it, and failed the last run of the search that followed, even if that added no REPRODUCTION line. |
+| `unconfirmed` | The client failed it, but passed the last run of that search. |
+
+Only an entry's own turn settles it, and its result then never changes. A `REPLAY` doesn't settle it, nor does the same number in another entry's search. A recheck that's dropped by `REPLAY` is given again.
 
 ## Downloading
 
@@ -79,19 +102,23 @@ Everything else is allowed. A client may take as long as it likes, hang up at an
 
 ## The report
 
-`REPORT key` is answered with a STATUS line, a PAIR line for each of the twenty pairs, a line for each reproduction, a line for each of the latest 20 unconfirmed failures (oldest first), and `END`:
+`REPORT key` is answered with a STATUS line, a PAIR line for each of the twenty pairs, a line for each reproduction, a line for each of the latest 20 unconfirmed failures (oldest first), a line for each entry of the list (in its order), and `END`:
 
     STATUS status
     PAIR fault@stage result
     REPRODUCTION number faults original reason explanation…
     UNCONFIRMED number faults original reason explanation…
+    RECHECK number faults result
     END
+
+The status is the first of these that applies:
 
 | Status | Meaning |
 |-|-|
-| `exploring` | Some pairs are untested. |
 | `shrinking` | The client has failed, and the next trials look for a reproduction. This lasts until the smallest failed trial has had its second verdict. |
 | `blocked` | A trial with no faults is a reproduction. Mend that first. |
+| `rechecking` | Some entries of the list are untested. |
+| `exploring` | Some pairs are untested. |
 | `covered` | No pair is untested. Further trials bring new files and new combinations. |
 
 A pair's result is `failed` if that fault alone is a reproduction, `passed` if the client has passed each of its forms, in a trial from `NEXT` with no `replace` after it, and otherwise `untested`. A later `replace` makes the client drop its pieces, so the checksum can't show what the fault did to them.
@@ -106,8 +133,8 @@ Any request may get `ERR word`, which never counts against the client.
 |-|-|
 | `syntax` | The line isn't a request. The server closes the connection. |
 | `busy` | The server has no room for the connection, or couldn't save. It closes the connection. Send the request again later. |
-| `full` | The campaign has 200 reproductions, and chooses no more trials. |
-| `too_many` | Your address has started too many campaigns. It may start 200 at once, and 1,000 a day after that. |
+| `full` | The campaign has 200 reproductions, and chooses no more trials. For `FOLLOW`, the list would have more than 200. |
+| `too_many` | Your address has started too many campaigns, by `JOIN` and `FOLLOW` together. It may start 200 at once, and 1,000 a day after that. A `FOLLOW` that gets `unknown_key` or `full` uses none of those. |
 | `unknown_key` | No campaign has this key. One may be removed after 30 days with no request but `REPORT`. |
 | `unknown_trial` | No trial has this number. |
 | `expired_ticket` | The ticket isn't for the campaign's latest run. |

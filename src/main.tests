@@ -70,6 +70,8 @@ test "a line that isn't a request closes the connection, and the lines after it 
       "HELLO",
       "",
       "JOIN now",
+      "FOLLOW",
+      "FOLLOW k k",
       "GET k",
       "GET k.1 1",
       "GET k.1 1 -1",
@@ -206,6 +208,7 @@ fn requests_with(key: Str) -> List<Text> {
     "DONE {key}.1 {"0".repeat(64)}",
     "GIVEUP {key}.1",
     "REPLAY {key} 819",
+    "FOLLOW {key}",
   ]
 }
 
@@ -235,7 +238,7 @@ fn transcript() -> List<Text> {
   requests.map(request => {
     reply = ask("outsider", request)
     close("outsider")
-    reply.replace(key, "KEY")
+    if reply.starts_with("KEY ") { "KEY of {reply.size} bytes" } else { reply.replace(key, "KEY") }
   })
 }
 
@@ -383,11 +386,13 @@ fn restart() {
   for connection in ["joiner", "reader"] { close(connection) }
 }
 
+const first_trial = 641131421314254
+const first_faults = "replace@opening,repeat@opening,cut@first,cut@middle,damage@resume,repeat@last"
+
 // Plays out the search that follows one stray GIVEUP on a campaign's first trial, and then the
 // rest.
 fn expect_stray_is_unconfirmed(key: Str) {
-  first = "641131421314254"
-  while not ask("joiner", "NEXT {key}").starts_with("TRIAL {first} ") {
+  while not ask("joiner", "NEXT {key}").starts_with("TRIAL {first_trial} ") {
     expect report_without(key, "passed")[0] == "STATUS shrinking"
     expect finish(next_ticket(key), Client()) == "PASS"
   }
@@ -403,9 +408,9 @@ fn expect_stray_is_unconfirmed(key: Str) {
   }
 
   restart()
-  faults = "replace@opening,repeat@opening,cut@first,cut@middle,damage@resume,repeat@last"
+  named = "{first_trial} {first_faults} {first_trial}"
   expect report_without(key, "passed")
-    == ["STATUS covered", "UNCONFIRMED {first} {faults} {first} gave_up the client gave up", "END"]
+    == ["STATUS covered", "UNCONFIRMED {named} gave_up the client gave up", "END"]
 }
 
 test "one stray GIVEUP isn't a reproduction" {
@@ -584,4 +589,190 @@ test "an old campaign keeps its reproductions, and has to pass its cuts and repl
 test "a search that was saved by the old build ends with a rerun too" {
   set_time_limit(120s)
   with_old_data(() => expect_stray_is_unconfirmed(old_shrinking_key))
+}
+
+fn follow(key: Str) -> Text {
+  ask("joiner", "FOLLOW {key}").strip_prefix("KEY ") else panic("no key was given")
+}
+
+fn report_of(key: Str) -> Text { ask("reader", "REPORT {key}") }
+
+// The report, without its PAIR lines.
+fn summary(key: Str) -> List<Text> {
+  report_of(key).lines().filter(line => not line.starts_with("PAIR ")).map(line => copy line)
+}
+
+fn give_up(key: Str, times: Int = 1) {
+  for _ in 0..times {
+    expect ask("client", "GIVEUP {next_ticket(key)}").starts_with("FAIL")
+  }
+}
+
+test "a blocked campaign's reproduction may pass, be unconfirmed or fail in those that follow" {
+  with_server(() => {
+    blocked = join()
+    give_up(blocked, times: 3)
+    report = report_of(blocked)
+    expect report.starts_with("STATUS blocked")
+
+    (mended, erratic, broken) = (follow(blocked), follow(blocked), follow(blocked))
+    expect finish(next_ticket(mended), Client()) == "PASS"
+    give_up(erratic)
+    expect finish(next_ticket(erratic), Client()) == "PASS"
+    give_up(broken, times: 2)
+
+    finding = "641 none 641 gave_up the client gave up"
+    expect summary(mended) == ["STATUS exploring", "RECHECK 641 none passed", "END"]
+    expect summary(erratic)
+      == ["STATUS exploring", "UNCONFIRMED {finding}", "RECHECK 641 none unconfirmed", "END"]
+    expect summary(broken)
+      == ["STATUS blocked", "REPRODUCTION {finding}", "RECHECK 641 none failed", "END"]
+    expect report_of(blocked) == report
+    for key in [mended, erratic, broken] {
+      expect summary(follow(key)) == ["STATUS rechecking", "RECHECK 641 none untested", "END"]
+    }
+  })
+}
+
+test "a search that's under way is followed, and then the two campaigns go their own ways" {
+  with_server(() => {
+    earlier = join()
+    give_up(earlier)
+    expect ask("joiner", "NEXT {earlier}") == "TRIAL 641 {earlier}.2"
+    key = follow(earlier)
+    report = report_of(key)
+    expect summary(key)
+      == ["STATUS rechecking", "RECHECK {first_trial} {first_faults} untested", "END"]
+
+    expect ask("client", "GIVEUP {key}.2") == "ERR expired_ticket"
+    expect ask("client", "GIVEUP {earlier}.2") == "FAIL gave_up the client gave up"
+    give_up(earlier)
+    expect summary(earlier)[0] == "STATUS blocked" and report_of(key) == report
+
+    expect ask("joiner", "NEXT {key}") == "TRIAL {first_trial} {key}.1"
+    expect finish(replay(key, first_trial), Client()) == "PASS"
+    expect report_of(key) == report
+    restart()
+    expect report_of(key) == report
+    expect ask("joiner", "NEXT {key}") == "TRIAL {first_trial} {key}.3"
+  })
+}
+
+test "following a campaign that has had no trial is like joining" {
+  with_server(() => {
+    earlier = join()
+    key = follow(earlier)
+    expect key.size == 32 and key != earlier and count_writes_containing(key) == 0
+    expect report_of(key) == report_of(earlier) and summary(key) == ["STATUS exploring", "END"]
+    expect ask("joiner", "NEXT {key}") == "TRIAL {first_trial} {key}.1"
+  })
+}
+
+// Sends the request this many times at once, and returns the replies.
+fn ask_many(request: Str, times: Size) -> List<Text> {
+  replies = write_bytes_until(
+    "greedy",
+    "{request}\n".repeat(times),
+    10s,
+    it => it.bytes().count(byte => byte == '\n') == times,
+  )
+  replies.bytes().utf8_lossy().lines().map(line => copy line)
+}
+
+test "FOLLOW shares the limit on JOIN, and an unknown key uses none of it" {
+  with_server(() => {
+    (key, unknown) = (join(), "0".repeat(32))
+    expect ask_many("FOLLOW {unknown}", 300) == List<Text>.filled(300, "ERR unknown_key")
+
+    replies = ask_many("FOLLOW {key}", 199)
+    expect replies.all(it => it.starts_with("KEY ")) and Set.of(replies).size == 199
+    expect ask("greedy", "FOLLOW {key}") == "ERR too_many"
+    expect ask("greedy", "JOIN") == "ERR too_many"
+    expect ask("greedy", "FOLLOW {unknown}") == "ERR unknown_key"
+  })
+}
+
+test "a FOLLOW that's over the limit still counts as use" {
+  with_server(() => {
+    (used, unused) = (join(), join())
+    _ = ask_many("JOIN", 198)
+    move_clock(day * 20)
+    expect ask("greedy", "FOLLOW {used}") == "ERR too_many"
+
+    move_clock(day * 20)
+    wait(4m)
+    close("joiner")
+    for _ in 0..2 { _ = join() }  // Each removes up to 100.
+    expect report_of(used).starts_with("STATUS") and report_of(unused) == "ERR unknown_key"
+  })
+}
+
+test "FOLLOW doesn't clear out the campaign that it follows, and either may go without the other" {
+  with_server(() => {
+    earlier = join()
+    give_up(earlier, times: 3)
+    move_clock(day * 31)
+    later = follow(earlier)
+    (kept, removed) = each((earlier, later), (later, earlier))
+    report = report_of(kept)
+    expect report.starts_with("STATUS") and report_of(removed).starts_with("STATUS")
+
+    move_clock(day * 20)
+    _ = next_ticket(kept)
+    move_clock(day * 20)
+    _ = join()
+    expect report_of(removed) == "ERR unknown_key" and report_of(kept) == report
+    expect finish(next_ticket(kept), Client()) == "PASS"
+  })
+}
+
+test "FOLLOWs that race with a verdict each get a key, and a list from before it or after" {
+  with_server(() => {
+    key = join()
+    give_up(key)
+    requests = ["FOLLOW {key}", "GIVEUP {next_ticket(key)}", "FOLLOW {key}"]
+    replies = simulate(only: [], () => tasks.map_index(3, i => ask("client-{i}", requests[i])))
+    expect replies[0] != replies[2] and replies[1] == "FAIL gave_up the client gave up"
+    for reply in [replies[0], replies[2]] {
+      ["STATUS rechecking", line, "END"] = summary(reply.trim_prefix("KEY ")) else panic("{reply}")
+      expect line == "RECHECK {first_trial} {first_faults} untested"
+        or line == "RECHECK 641 none untested"
+    }
+
+    give_up(key)
+    expect summary(key)[0] == "STATUS blocked"
+  })
+}
+
+test "whatever fails, a key from FOLLOW has its whole list, and the old campaign is as it was" {
+  with_server(() => {
+    earlier = join()
+    give_up(earlier, times: 3)
+    report = report_of(earlier)
+    reply = simulate(() => ask("client", "FOLLOW {earlier}"))
+    close("reader")
+    expect report_of(earlier) == report
+    if reply.strip_prefix("KEY ") is some(key) {
+      expect summary(key) == ["STATUS rechecking", "RECHECK 641 none untested", "END"]
+    }
+  })
+}
+
+test "a campaign that was saved by the old build can be followed" {
+  with_old_data(() => {
+    expect summary(follow(old_covered_key)) == [
+      "STATUS rechecking",
+      "RECHECK 72143 replace@resume untested",
+      "RECHECK 37723 replace@first untested",
+      "RECHECK 79753 replace@last untested",
+      "END",
+    ]
+  })
+}
+
+test "so can a search that was saved by the old build" {
+  with_old_data(() => {
+    expect summary(follow(old_shrinking_key))
+      == ["STATUS rechecking", "RECHECK {first_trial} {first_faults} untested", "END"]
+  })
 }

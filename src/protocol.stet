@@ -10,6 +10,7 @@ pub data Ticket { key: Text, serial: Size }
 
 pub type Request =
   | join
+  | follow(key: Text)
   | next(key: Text)
   | replay(key: Text, number: Size)
   | act(Ticket, Action)
@@ -19,6 +20,7 @@ pub type Request =
 pub fn parse(line: [u8]) -> Request? {
   match (try line.utf8()).words().list() {
     ["JOIN"] => :join
+    ["FOLLOW", key] => :follow(key)
     ["NEXT", key] => :next(key)
     ["REPLAY", key, number] => :replay(key, try parse_number(number))
     ["GET", ticket] => :act(try parse_ticket(ticket), :get(none))

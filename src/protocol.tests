@@ -24,6 +24,7 @@ test "every version and count that a download can reach is read exactly" {
 
 test "a key and a trial number are read whole" (number: Size) {
   expect parse("NEXT {key}") == :next(key) and parse("REPORT {key}") == :report(key)
+  expect parse("FOLLOW {key}") == :follow(key)
   expect parse("REPLAY {key} {number}") == :replay(key, number)
 }
 

@@ -5,6 +5,7 @@ import sha256
 import server/saved_state
 import server/store
 import ./campaigns { Campaign, Refusal }
+import ./trials { Trial }
 
 const keep_unused_for = 720h  // 30 days
 const max_removals_per_join = 100
@@ -62,7 +63,7 @@ fn keeps_results(earlier: Campaign, later: Campaign) -> Bool {
 }
 
 // A new campaign also clears out some that nobody uses any more.
-pub fn State.join(edit self, key: Str, now: Moment) {
+pub fn State.join(edit self, key: Str, now: Moment, list: [Trial] = []) {
   claim every other: KeyHash {
     other == sha256.sha256(key)
       or @campaigns.row(other) is none
@@ -70,7 +71,7 @@ pub fn State.join(edit self, key: Str, now: Moment) {
   }
 
   // This comes first, so that a new campaign can never take the place of an old one.
-  @campaigns.insert(hash_of(key), Entry { campaign: Campaign(), last_used: now })
+  @campaigns.insert(hash_of(key), Entry { campaign: Campaign(list), last_used: now })
   _ = @campaigns.remove_range_by(
     it => it.last_used,
     :before(now - keep_unused_for),

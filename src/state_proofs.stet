@@ -4,7 +4,6 @@ part of state
 
 import ./campaigns { Assignment }
 import ./runs { Action, Answer }
-import ./trials { Trial }
 
 pub type Question = next | replay(Trial) | act(serial: Size, action: Action) | report
 

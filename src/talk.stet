@@ -12,7 +12,7 @@ import ./frames
 import ./protocol { Request }
 import ./reports
 import ./state { Attempt, State, database }
-import ./trials
+import ./trials { Trial }
 
 const max_line_size = 256
 
@@ -85,15 +85,15 @@ fn respond(request: Request, source: u64) -> Response {
   // A request opens no campaign but that of its own key, and a new key is all random.
   claim before State.use_campaign(_, key, _, _) { has_key(request, key) }
   claim before State.campaign(_, key) { has_key(request, key) }
-  claim before State.join(_, key, _) {
+  claim before State.join(_, key, _, _) {
     any Random.bytes(size) returned bytes { size == 16 and key == codec.hex(bytes) }
   }
 
-  // Only JOIN is limited, and each address has its own allowance.
-  claim before rate.spend(_, name, _) { request is :join and name == "{source}" }
+  // Only JOIN and FOLLOW are limited, and each address has its own allowance.
+  claim before rate.spend(_, name, _) { request is :join | :follow(_) and name == "{source}" }
 
   // No request is refused before its campaign has had the chance to count it as use.
-  claim if request is :next(_) | :replay(_, _) | :act(_, _) { change called }
+  claim if request is :follow(_) | :next(_) | :replay(_, _) | :act(_, _) { change called }
 
   // The client is told what the judge answered.
   claim if succeeds and request is :act(_, _) {
@@ -105,12 +105,14 @@ fn respond(request: Request, source: u64) -> Response {
     }
   }
 
-  // This refuses nothing on its own account but a JOIN that's over the limit. Each edit below says
-  // when it may refuse, and state_proofs.stet does the same for the saved state.
+  // This refuses nothing on its own account but a new campaign that's over the limit. Each edit
+  // below says when it may refuse, and state_proofs.stet does the same for the saved state.
   claim if fails error.Error(_) { saved_state.Database.change failed }
   claim if fails Refusal(reason) {
     match request {
       :join => reason is :too_many and rate.spend returned false
+      :follow(_) => (reason is :too_many and rate.spend returned false)
+        or any change(_, _) failed Refusal(it) { it == reason }
       :report(_) => reason is :unknown_key and State.campaign failed
       :next(_) | :replay(_, _) | :act(_, _) => any change(_, _) failed Refusal(it) { it == reason }
     }
@@ -127,14 +129,17 @@ fn respond(request: Request, source: u64) -> Response {
     any State.campaign(_, _) returned campaign { result == :lines(reports.report(campaign)) }
   }
 
-  claim if succeeds and request is :join { result is :lines(text) and text.starts_with("KEY ") }
+  claim if succeeds and request is :join | :follow(_) {
+    result is :lines(text) and text.starts_with("KEY ")
+  }
 
   match request {
-    :join => {
-      if not rate.spend(joins, "{source}", 1) { fail Refusal.too_many }
-      key = codec.hex(Random.bytes(16))
-      database.change(rules.no_caller(), (state, tx) => state.join(key, tx.now))
-      :lines("KEY {key}")
+    :join => start_campaign([], source)
+    :follow(key) => {
+      // This comes before the limit. So it counts as use of the old campaign whatever the answer,
+      // and an unknown key spends nothing.
+      list = change(key, campaign => campaign.list_to_follow())
+      start_campaign(list, source)
     }
     :next(key) => {
       assignment = change(key, campaign => {
@@ -173,10 +178,17 @@ fn respond(request: Request, source: u64) -> Response {
   }
 }
 
+fn start_campaign(list: [Trial], source: u64) -> Response {
+  if not rate.spend(joins, "{source}", 1) { fail Refusal.too_many }
+  key = codec.hex(Random.bytes(16))
+  database.change(rules.no_caller(), (state, tx) => state.join(key, tx.now, list))
+  :lines("KEY {key}")
+}
+
 spec fn has_key(request: Request, key: Str) -> Bool {
   match request {
     :join => false
-    :next(given) | :replay(given, _) | :report(given) => given == key
+    :follow(given) | :next(given) | :replay(given, _) | :report(given) => given == key
     :act(ticket, _) => ticket.key == key
   }
 }
