@@ -1,7 +1,8 @@
 #!/usr/bin/env python3
 """A download client and a harness for it, written from PROTOCOL.md.
 
-It runs a campaign and prints the report. Give it a --bug to see one being found.
+It runs a campaign and prints its key and its report. Give it a --bug to see one being found,
+and then --follow that key to recheck it.
 """
 import argparse
 import hashlib
@@ -121,8 +122,12 @@ def join(address):
     return ask(address, "JOIN")[0][1]
 
 
+def follow(address, key):
+    return ask(address, f"FOLLOW {key}")[0][1]
+
+
 def run_campaign(address, key, bug=None, min_runs=0, show=print):
-    """Runs trials until there's nothing left to cover or shrink, and returns the report."""
+    """Runs trials until there's nothing left to recheck, cover or shrink, and returns the report."""
     runs = 0
     while True:
         number, verdict = run_trial(address, f"NEXT {key}", bug)
@@ -137,17 +142,20 @@ def main():
     parser = argparse.ArgumentParser(description=__doc__)
     parser.add_argument("server", metavar="HOST:PORT")
     parser.add_argument("--bug", choices=BUGS)
-    parser.add_argument("--replay", metavar="NUMBER", help="run just this trial")
+    mode = parser.add_mutually_exclusive_group()
+    mode.add_argument("--follow", metavar="KEY", help="first recheck the failures of that campaign")
+    mode.add_argument("--replay", metavar="NUMBER", help="run just this trial")
     parser.add_argument("--runs", type=int, default=0, help="run at least this many trials")
     args = parser.parse_args()
     host, port = args.server.rsplit(":", 1)
     address = (host, int(port))
 
-    key = join(address)
+    key = join(address) if args.follow is None else follow(address, args.follow)
     if args.replay:
         number, verdict = run_trial(address, f"REPLAY {key} {args.replay}", args.bug)
         print(number, *verdict)
     else:
+        print("KEY", key, flush=True)
         for line in run_campaign(address, key, args.bug, args.runs):
             print(*line)
 

@@ -1,0 +1,120 @@
+#!/usr/bin/env python3
+"""Finds bugs, mends them and rechecks them against the built server, over real sockets."""
+import os
+import pathlib
+import subprocess
+import sys
+
+sys.dont_write_bytecode = True
+sys.path.insert(0, str(pathlib.Path(__file__).resolve().parent.parent / "example"))
+import client
+
+ADDRESS = ("127.0.0.1", int(os.environ["PORT"]))
+
+
+def run_example(*flags):
+    """Runs the example client's command. Returns the key that it shows, and its other lines."""
+    command = [sys.executable, client.__file__, "%s:%d" % ADDRESS, *flags]
+    first, *rest = subprocess.check_output(command, text=True).splitlines()
+    word, key = first.split()
+    assert word == "KEY", first
+    return key, rest
+
+
+def report(key):
+    return [" ".join(words) for words in client.ask(ADDRESS, f"REPORT {key}")]
+
+
+def column(lines, heading, position):
+    return [line.split()[position] for line in lines if line.startswith(heading)]
+
+
+def take_turn(key, bug=None):
+    """Runs the next trial and returns its number. The client gives up at once on a trial that has
+    all the faults in `bug`, which are pairs of digits."""
+    [[_, number, ticket]] = client.ask(ADDRESS, f"NEXT {key}")
+    if bug and bug <= {number[at:at + 2] for at in range(3, len(number), 2)}:
+        client.ask(ADDRESS, f"GIVEUP {ticket}")
+    else:
+        assert client.Download(ADDRESS, ticket).run() == ["PASS"], number
+    return number
+
+
+def find_cut_bug():
+    key, lines = run_example("--bug", "keeps-cut-piece")
+    assert "STATUS covered" in lines
+    assert column(lines, "REPRODUCTION", 1) == ["64121", "33751", "10231"], lines
+    return key
+
+
+def check_mended(old_key):
+    old_report = report(old_key)
+    key = client.follow(ADDRESS, old_key)
+    lines = report(key)
+    assert key != old_key and lines[0] == "STATUS rechecking"
+    assert column(lines[1:21], "PAIR", 2) == ["untested"] * 20, lines
+    assert lines[21:] == [
+        "RECHECK 64121 cut@first untested",
+        "RECHECK 33751 cut@last untested",
+        "RECHECK 10231 cut@middle untested",
+        "END",
+    ], lines
+
+    assert [take_turn(key) for _ in range(3)] == ["64121", "33751", "10231"]
+    lines = report(key)
+    assert lines[0] == "STATUS exploring" and column(lines, "RECHECK", 3) == ["passed"] * 3, lines
+    assert client.run_campaign(ADDRESS, key, show=lambda *_: None)[0] == ["STATUS", "covered"]
+
+    shown_key, lines = run_example("--follow", old_key)
+    assert lines[:3] == ["64121 PASS", "33751 PASS", "10231 PASS"], lines
+    assert lines[-25:] == report(shown_key) == report(key), lines
+    assert report(old_key) == old_report
+
+
+def check_partly_mended(old_key):
+    key = client.follow(ADDRESS, old_key)
+    numbers, reports = zip(*[(take_turn(key, {"51"}), report(key)) for _ in range(5)])
+    assert numbers == ("64121", "33751", "337", "33751", "10231"), numbers
+    statuses = [lines[0].split()[1] for lines in reports]
+    assert statuses == ["rechecking", "shrinking", "shrinking", "rechecking", "exploring"], statuses
+    assert "RECHECK 33751 cut@last untested" in reports[1], reports[1]
+    assert "PAIR cut@last failed" in reports[4], reports[4]
+    assert reports[4][21:] == [
+        "REPRODUCTION 33751 cut@last 33751 gave_up the client gave up",
+        "RECHECK 64121 cut@first passed",
+        "RECHECK 33751 cut@last failed",
+        "RECHECK 10231 cut@middle passed",
+        "END",
+    ], reports[4]
+
+    lines = report(client.follow(ADDRESS, key))
+    assert column(lines, "RECHECK", 1) == ["33751", "64121", "10231"], lines
+    assert column(lines, "RECHECK", 3) == ["untested"] * 3, lines
+
+
+def check_unmended():
+    """A bug that a campaign from JOIN would miss before it's covered."""
+    old_key, bug = client.join(ADDRESS), {"41", "42", "43"}
+    for _ in range(61):
+        take_turn(old_key, bug)
+    assert column(report(old_key), "REPRODUCTION", 1) == ["556414243"]
+
+    key = client.follow(ADDRESS, old_key)
+    assert take_turn(key, bug) == "556414243"
+    while (lines := report(key))[0] != "STATUS covered":
+        take_turn(key, bug)
+    assert column(lines, "REPRODUCTION", 1) == ["556414243"], lines
+    assert "RECHECK 556414243 cut@resume,damage@resume,replace@resume failed" in lines, lines
+
+
+command = [os.environ["PROGRAM"], "--listen", "%s:%d" % ADDRESS]
+with subprocess.Popen(command, stdout=subprocess.PIPE) as server:
+    try:
+        assert server.stdout.readline().startswith(b"listening")
+        first_key = find_cut_bug()
+        check_mended(first_key)
+        check_partly_mended(first_key)
+        check_unmended()
+    finally:
+        server.terminate()
+assert server.returncode == 0
