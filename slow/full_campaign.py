@@ -1,5 +1,5 @@
 #!/usr/bin/env python3
-"""Fills a campaign with the largest reproductions. Run `stet build` first."""
+"""Fills a campaign with the largest reproductions, and follows it. Run `stet build` first."""
 import pathlib
 import subprocess
 import sys
@@ -11,9 +11,23 @@ sys.path.insert(0, str(ROOT / "example"))
 import client
 
 
-def check_full_campaign(address):
+def column(address, key, heading, position):
+    return [line[position] for line in client.ask(address, f"REPORT {key}") if line[0] == heading]
+
+
+def reply_to(address, request):
+    with client.send(address, request) as stream:
+        return stream.readline()
+
+
+def give_up(address, key):
+    [[_, number, ticket]] = client.ask(address, f"NEXT {key}")
+    client.ask(address, f"GIVEUP {ticket}")
+    return number
+
+
+def fill(address, key):
     """The client gives up on any six faults, and passes with fewer."""
-    key = client.join(address)
     try:
         for _ in range(5000):
             [[_, number, ticket]] = client.ask(address, f"NEXT {key}")
@@ -26,8 +40,48 @@ def check_full_campaign(address):
     else:
         raise AssertionError("the campaign never filled up")
 
-    report = client.ask(address, f"REPORT {key}")
-    assert len({line[2] for line in report if line[0] == "REPRODUCTION"}) == 200
+    assert len(set(column(address, key, "REPRODUCTION", 2))) == 200
+
+
+def follow(address, old_key, numbers):
+    key = client.follow(address, old_key)
+    assert column(address, key, "RECHECK", 1) == numbers
+    return key
+
+
+def check_dropping(address, old_key, numbers):
+    key = follow(address, old_key, numbers)
+    for number in numbers[:2]:
+        assert client.run_trial(address, f"NEXT {key}") == (number, ["PASS"])
+    file = numbers[2][:3]
+    assert [give_up(address, key) for _ in range(3)] == [numbers[2], file, file]
+    assert column(address, key, "STATUS", 1) == ["blocked"]
+    follow(address, key, [file, numbers[0], *numbers[2:]])
+
+
+def check_overflow(address, old_key, numbers):
+    """A list that can't be made to fit is refused, and uses none of the address's limit."""
+    key = follow(address, old_key, numbers)
+    for _ in range(3):
+        give_up(address, key)
+    assert {reply_to(address, f"FOLLOW {key}") for _ in range(201)} == {b"ERR full\n"}
+    assert reply_to(address, "JOIN").startswith(b"KEY ")
+
+
+def check_failing_again(address, old_key, numbers):
+    """This gives the largest campaign, with 200 reproductions and 200 entries."""
+    key = follow(address, old_key, numbers)
+    fill(address, key)
+    assert column(address, key, "RECHECK", 3) == ["failed"] * 200
+    assert column(address, key, "REPRODUCTION", 1) == numbers
+    follow(address, key, numbers)
+
+
+def check_full_campaign(address):
+    key = client.join(address)
+    fill(address, key)
+    for check in [check_dropping, check_overflow, check_failing_again]:
+        check(address, key, column(address, key, "REPRODUCTION", 1))
 
 
 with tempfile.TemporaryDirectory() as data:

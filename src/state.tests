@@ -1,4 +1,4 @@
-import ./helpers { finish }
+import ./helpers { finish, numbered }
 
 // Starts the campaign's next run and gives up on it.
 fn after_giving_up(take campaign: Campaign) -> Campaign {
@@ -66,6 +66,21 @@ test "asking a full campaign for a trial counts as use" {
 
   state.join("other", later + 480h)
   expect state.campaign("key") == Campaign()
+}
+
+test "so does a FOLLOW whose list would be too long" {
+  var state = State {}, later = Moment.epoch() + 480h
+  list = List.filled_by(200, at => numbered((700 + at) * 100 + 54))
+  state.join("key", Moment.epoch(), list)
+  _ = state.use_campaign("key", Moment.epoch(), campaign => {
+    campaign = after_giving_up(after_giving_up(campaign))
+  })
+
+  searching = state.campaign("key")
+  expect state.use_campaign("key", later, campaign => campaign.list_to_follow()) == :refused(:full)
+
+  state.join("other", later + 480h)
+  expect state.campaign("key") == searching
 }
 
 test "the store refuses to remove a campaign that was used in the last 30 days" {
