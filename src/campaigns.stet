@@ -2,7 +2,7 @@
 import server/store
 import ./coverage { Coverage }
 import ./findings { Finding }
-import ./rechecks { Rechecks }
+import ./rechecks { Outcome, Recheck, Rechecks }
 import ./runs { Action, Answer, Run }
 import ./trials { Fault, Trial, all_faults }
 
@@ -25,6 +25,15 @@ pub type Campaign {
 }
   claim every finding in @reproductions { finding.is_minimal() }
 
+  // While an entry is due, the search or the open run is that entry's, so it settles no other.
+  claim if @rechecks.due() is some(trial) {
+    if @shrinking is some(finding) {
+      finding.found_in == trial
+    } else if @awaits_verdict() {
+      @run?.trial() == trial
+    }
+  }
+
 pub Campaign is store.Row
 
 // `list` has the trials to recheck before any new one.
@@ -32,6 +41,7 @@ pub fn Campaign.new(list: [Trial] = []) -> Campaign {
   claim result.run is none and result.shrinking is none and result.reproductions.is_empty()
   claim result.unconfirmed.is_empty() and result.coverage == Coverage()
   claim every fault: Fault { result.is_untested(fault) }
+  claim result.rechecks == Rechecks(list)
 
   Campaign { rechecks: Rechecks(list) }
 }
@@ -123,6 +133,7 @@ spec fn has_same_results(a: Campaign, b: Campaign) -> Bool {
     and identical(a.shrinking, b.shrinking)
     and identical(a.reproductions, b.reproductions)
     and identical(a.unconfirmed, b.unconfirmed)
+    and identical(a.rechecks, b.rechecks)
 }
 
 // Whether a reproduction has exactly these faults.
@@ -136,6 +147,8 @@ pub spec fn Campaign.is_untested(self, fault: Fault) -> Bool {
 }
 
 fn Campaign.start(edit self, trial: Trial, is_replay: Bool) -> Assignment {
+  proved require is_replay or @shrinking is not none or (@rechecks.due() else trial) == trial
+
   @serial += 1
   @run = Run(trial)
   @is_replay = is_replay
@@ -157,7 +170,9 @@ pub fn Campaign.answer(edit self, serial: Size, action: Action) -> Answer fails 
   // The campaign learns from each run that it chose, as that gets its verdict, and from nothing
   // else.
   claim if (old self).awaits_verdict() and @run is some(run) and run.verdict is not none {
-    coverage.is_credited(old @coverage, run, @coverage) and has_searched(old self, run, self)
+    coverage.is_credited(old @coverage, run, @coverage)
+      and has_searched(old self, run, self)
+      and rechecks.is_settled(old @rechecks, outcome_after(old self, run), @rechecks)
   } else {
     has_same_results(self, old self)
   }
@@ -180,12 +195,26 @@ pub fn Campaign.answer(edit self, serial: Size, action: Action) -> Answer fails 
       and (old @shrinking)?.trial() == added.trial()
   }
 
+  // An entry's result never changes, and it takes a verdict on that very trial to get one: a pass
+  // just now, or the failure that began the search which has just ended.
+  claim @rechecks.entries.size == old @rechecks.entries.size
+  claim every at, entry in @rechecks.entries {
+    entry == (old @rechecks).entries[at]
+      or ((old @rechecks).entries[at] == Recheck { ..entry, outcome: :untested }
+        and (old self).awaits_verdict()
+        and if entry.outcome is :passed {
+          @run is some(run) and run.has_passed() and run.trial() == entry.trial
+        } else {
+          (old @shrinking)?.found_in == entry.trial and @shrinking is none
+        })
+  }
+
   if serial != @serial { fail Refusal.expired_ticket }
   var run = @run else fail Refusal.expired_ticket
   was_open = run.verdict is none
   answer = run.answer(action)
-  if was_open and answer is :verdict(_) and not @is_replay { @learn_from(run) }
   @run = run
+  if was_open and answer is :verdict(_) and not @is_replay { @learn_from(run) }
   answer
 }
 
@@ -222,12 +251,22 @@ spec fn has_filed(before: Campaign, finding: Finding, rerun: Run, after: Campaig
     }
 }
 
+// What this run's verdict makes of the entry that's due.
+spec fn outcome_after(before: Campaign, run: Run) -> Outcome {
+  finding = before.shrinking else return if run.has_passed() { :passed } else { :untested }
+  if not finding.is_rerun(run.trial()) { return :untested }
+  if run.has_failed() { :failed } else { :unconfirmed }
+}
+
 spec fn is_known(campaign: Campaign, run: Run) -> Bool {
   (campaign.shrinking is some(finding) and identical(finding.run, run))
     or any finding in campaign.reproductions { identical(finding.run, run) }
 }
 
 fn Campaign.learn_from(edit self, run: Run) {
+  proved require not @awaits_verdict()
+  proved require @shrinking is not none or (@rechecks.due() else run.trial()) == run.trial()
+
   @coverage.record(run)
   if @shrinking is some(finding) and finding.is_rerun(run.trial()) {
     @end_search(finding, run)
@@ -241,7 +280,7 @@ fn Campaign.learn_from(edit self, run: Run) {
 }
 
 fn Campaign.end_search(edit self, take finding: Finding, rerun: Run) {
-  proved require finding.is_rerun(rerun.trial())
+  proved require finding.is_rerun(rerun.trial()) and not @awaits_verdict()
 
   @shrinking = none
   @rechecks.settle(if rerun.has_passed() { :unconfirmed } else { :failed })

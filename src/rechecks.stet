@@ -12,16 +12,41 @@ pub type Rechecks { pub readonly entries: List<Recheck> = [] }
 pub Rechecks is store.Row
 
 pub fn Rechecks.new(list: [Trial] = []) -> Rechecks {
+  claim result.entries.size == list.size
+  claim every at, entry in result.entries { entry.trial == list[at] and entry.outcome is :untested }
+
   Rechecks { entries: list.map(trial => Recheck { trial, outcome: :untested }) }
 }
 
 // The first untested entry. Its turn lasts until it's settled, through any search that it starts.
-pub fn Rechecks.due(self) -> Trial? { @entries.first_where(it => it.outcome is :untested)?.trial }
+pub fn Rechecks.due(self) -> Trial? {
+  claim (result is none) == every entry in @entries { entry.outcome is not :untested }
+  claim every at, entry in @entries {
+    if @is_due(at) { result == entry.trial }
+  }
+
+  @entries.first_where(it => it.outcome is :untested)?.trial
+}
+
+pub spec fn Rechecks.is_due(self, at: Int) -> Bool {
+  0 <= at < @entries.size
+    and @entries[at].outcome is :untested
+    and every earlier in 0..at { @entries[earlier].outcome is not :untested }
+}
 
 // Ends the turn of the entry that's due, if there is one.
 pub fn Rechecks.settle(edit self, outcome: Outcome) {
+  claim is_settled(old self, outcome, self)
+
   at = @entries.find_where(it => it.outcome is :untested) else return
   @entries[at].outcome = outcome
+}
+
+// Whether the entry that was due now has this outcome, and nothing else has changed.
+pub spec fn is_settled(before: Rechecks, outcome: Outcome, after: Rechecks) -> Bool {
+  after.entries.size == before.entries.size and every at, entry in before.entries {
+    after.entries[at] == if before.is_due(at) { Recheck { ..entry, outcome } } else { entry }
+  }
 }
 
 // The list for the campaign that follows: the failures, and then these entries, each once. It's
