@@ -104,9 +104,43 @@ pub fn Campaign.replay(edit self, trial: Trial) -> Assignment {
 
 // The trials that a campaign which follows this one has to recheck.
 pub fn Campaign.list_to_follow(self) -> List<Trial> fails Refusal {
+  claim if succeeds {
+    result.size <= 200
+      and result.all_distinct(trial => trial)
+      and (every finding in @reproductions { result.has(finding.trial()) })
+      and (if @shrinking is some(finding) { result.has(finding.trial()) })
+      and every entry in @rechecks.entries {
+        result.has(entry.trial) or (entry.outcome is :passed and result.size == 200)
+      }
+  }
+
+  claim if succeeds {
+    every trial in result {
+      @must_hand_on(trial) or any entry in @rechecks.entries { entry.trial == trial }
+    }
+  }
+
+  claim if fails { fails :full and @has_too_much_to_hand_on() }
+
   list = @rechecks.next_list(@failures(), max_rechecks)
   if list.size > max_rechecks { fail Refusal.full }
   list
+}
+
+// Whether the next list can't do without this trial.
+spec fn Campaign.must_hand_on(self, trial: Trial) -> Bool {
+  (any finding in @reproductions { finding.trial() == trial })
+    or @shrinking?.trial() == trial
+    or @rechecks.is_outstanding(trial)
+}
+
+// Whether there are more than 200 of those.
+pub spec fn Campaign.has_too_much_to_hand_on(self) -> Bool {
+  any needed: List<Trial> {
+    needed.size > 200
+      and needed.all_distinct(trial => trial)
+      and every trial in needed { @must_hand_on(trial) }
+  }
 }
 
 // The reproductions, and then the smallest failure of any search that's under way.

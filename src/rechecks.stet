@@ -52,6 +52,21 @@ pub spec fn is_settled(before: Rechecks, outcome: Outcome, after: Rechecks) -> B
 // The list for the campaign that follows: the failures, and then these entries, each once. It's
 // longer than `limit` only if there's nothing more to drop.
 pub fn Rechecks.next_list(self, failures: [Trial], limit: Size) -> List<Trial> {
+  claim result.all_distinct(trial => trial)
+  claim every trial in failures { result.has(trial) }
+  claim every trial in result {
+    failures.has(trial) or any entry in @entries { entry.trial == trial }
+  }
+
+  // An entry is dropped only if it was passed, and there's no room for it.
+  claim every entry in @entries {
+    result.has(entry.trial) or (entry.outcome is :passed and result.size >= limit)
+  }
+
+  claim if result.size > limit {
+    every trial in result { failures.has(trial) or @is_outstanding(trial) }
+  }
+
   var list = List<Trial>()
   for trial in failures { list.push_unique(trial) }
   for entry in @entries { list.push_unique(entry.trial) }
@@ -62,4 +77,9 @@ pub fn Rechecks.next_list(self, failures: [Trial], limit: Size) -> List<Trial> {
   }
 
   list
+}
+
+// Whether this trial is an entry that hasn't been passed.
+pub spec fn Rechecks.is_outstanding(self, trial: Trial) -> Bool {
+  any entry in @entries { entry.trial == trial and entry.outcome is not :passed }
 }

@@ -5,15 +5,22 @@ part of state
 import ./campaigns { Assignment }
 import ./runs { Action, Answer }
 
-pub type Question = next | replay(Trial) | act(serial: Size, action: Action) | report
+pub type Question = follow | next | replay(Trial) | act(serial: Size, action: Action) | report
 
-type Outcome = assigned(Assignment) | answered(Answer) | shown(Campaign) | refused(Refusal)
+type Outcome =
+  | listed(List<Trial>)
+  | assigned(Assignment)
+  | answered(Answer)
+  | shown(Campaign)
+  | refused(Refusal)
 
 fn outcome_of(edit state: State, key: Str, now: Moment, question: Question) -> Outcome {
   claim if result is :refused(reason) { has_grounds((old state).entry_for(key), question, reason) }
 
   {
     match question {
+      :follow =>
+        :listed(state.use_campaign(key, now, campaign => campaign.list_to_follow()).value())
       :next => :assigned(state.use_campaign(key, now, campaign => campaign.next()).value())
       :replay(trial) =>
         :assigned(state.use_campaign(key, now, campaign => campaign.replay(trial)).value())
@@ -30,6 +37,7 @@ fn outcome_of(edit state: State, key: Str, now: Moment, question: Question) -> O
 spec fn has_grounds(entry: Entry?, question: Question, reason: Refusal) -> Bool {
   campaign = entry?.campaign else return reason is :unknown_key
   match question {
+    :follow => reason is :full and campaign.has_too_much_to_hand_on()
     :next => reason is :full and campaign.reproductions.size >= 200
     :act(serial, _) =>
       reason is :expired_ticket and (serial != campaign.serial or campaign.run is none)

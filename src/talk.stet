@@ -138,7 +138,13 @@ fn respond(request: Request, source: u64) -> Response {
     :follow(key) => {
       // This comes before the limit. So it counts as use of the old campaign whatever the answer,
       // and an unknown key spends nothing.
-      list = change(key, campaign => campaign.list_to_follow())
+      list = change(key, campaign => {
+        claim identical(campaign, old campaign)
+        claim if fails { fails :full and campaign.has_too_much_to_hand_on() }
+
+        campaign.list_to_follow()
+      })
+
       start_campaign(list, source)
     }
     :next(key) => {
