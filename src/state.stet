@@ -5,6 +5,7 @@ import sha256
 import server/saved_state
 import server/store
 import ./campaigns { Campaign, Refusal }
+import ./rechecks { Recheck }
 import ./trials { Trial }
 
 const keep_unused_for = 720h  // 30 days
@@ -43,7 +44,16 @@ pub State is saved_state.Stored {
     kept_results = tx.keeps_rule("a verdict or a reproduction never changes", results_stand)
     proved require kept_results
 
-    // Removing a campaign would get around the rule above.
+    entries_stand = after.campaigns.all_changes(before.campaigns, (_, old_entry, new_entry) => {
+      earlier = old_entry?.campaign else return true
+      later = new_entry?.campaign else return true
+      keeps_list(earlier.rechecks.entries, later.rechecks.entries)
+    })
+
+    kept_entries = tx.keeps_rule("a list or a recheck's result never changes", entries_stand)
+    proved require kept_entries
+
+    // Removing a campaign would get around the rules above.
     only_unused_go = after.campaigns.all_changes(before.campaigns, (_, old_entry, new_entry) => {
       removed = old_entry else return true
       new_entry is not none or tx.now - removed.last_used >= 720h
@@ -62,6 +72,13 @@ fn keeps_results(earlier: Campaign, later: Campaign) -> Bool {
   earlier.run?.verdict is none or later.run == earlier.run
 }
 
+fn keeps_list(earlier: [Recheck], later: [Recheck]) -> Bool {
+  later.size == earlier.size and every at, recheck in earlier {
+    later[at].trial == recheck.trial
+      and (recheck.outcome is :untested or later[at].outcome == recheck.outcome)
+  }
+}
+
 // A new campaign also clears out some that nobody uses any more.
 pub fn State.join(edit self, key: Str, now: Moment, list: [Trial] = []) {
   claim every other: KeyHash {
@@ -69,6 +86,8 @@ pub fn State.join(edit self, key: Str, now: Moment, list: [Trial] = []) {
       or @campaigns.row(other) is none
       or identical(@campaigns.row(other), (old @campaigns).row(other))
   }
+
+  claim if @entry_for(key) is some(entry) { entry.campaign == Campaign(list) }
 
   // This comes first, so that a new campaign can never take the place of an old one.
   @campaigns.insert(hash_of(key), Entry { campaign: Campaign(list), last_used: now })

@@ -59,6 +59,27 @@ test "the store refuses to save a changed verdict or a lost reproduction" {
   }
 }
 
+test "the store refuses to save a changed list, or a changed result of a recheck" {
+  untested = Campaign([numbered(819)])
+  var passed = untested
+  _ = passed.next()
+  finish(edit passed, passes: true)
+  failed = after_giving_up(after_giving_up(untested))
+  for later in [untested, passed, failed] { expect broken_rule(untested, later) is none }
+
+  var forgotten = untested
+  for _ in 0..2 { _ = forgotten.replay(numbered(819)) }
+  for (earlier, later) in [
+    (passed, failed),
+    (passed, forgotten),
+    (untested, Campaign()),
+    (untested, Campaign([numbered(287)])),
+    (untested, Campaign([numbered(819), numbered(287)])),
+  ] {
+    expect broken_rule(earlier, later) == "a list or a recheck's result never changes"
+  }
+}
+
 test "asking a full campaign for a trial counts as use" {
   var state = State {}, later = Moment.epoch() + 480h
   state.join("key", Moment.epoch())

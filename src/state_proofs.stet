@@ -90,3 +90,17 @@ pub fn answer_is_kept(
 
   proof_only(given == :done(answer) and identical(state.entry_for(key)?.campaign, expected))
 }
+
+// Whatever its answer, FOLLOW leaves the old campaign as it was, and the list is that campaign's.
+pub fn following_changes_nothing(edit state: State, key: Str, now: Moment) -> ProofOnly<Bool>
+    fails nothing {
+  claim result
+
+  earlier = state.campaign(key) catch _ { return proof_only(true) }
+  expected: Attempt<List<Trial>> = (:done(earlier.list_to_follow())) catch e { :refused(e) }
+  given = state.use_campaign(key, now, campaign => campaign.list_to_follow()) catch _ {
+    return proof_only(false)
+  }
+
+  proof_only(given == expected and identical(state.entry_for(key)?.campaign, earlier))
+}

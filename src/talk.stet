@@ -89,8 +89,19 @@ fn respond(request: Request, source: u64) -> Response {
     any Random.bytes(size) returned bytes { size == 16 and key == codec.hex(bytes) }
   }
 
+  // A campaign starts with the list that the old one gave, or with none after JOIN.
+  claim before State.join(_, _, _, list) {
+    if request is :follow(_) {
+      any Campaign.list_to_follow(_) returned given { list == given }
+    } else {
+      request is :join and list.is_empty()
+    }
+  }
+
   // Only JOIN and FOLLOW are limited, and each address has its own allowance.
   claim before rate.spend(_, name, _) { request is :join | :follow(_) and name == "{source}" }
+  claim before State.join(_, _, _, _) { rate.spend returned true }
+  claim before rate.spend(_, _, _) { request is :join or change returned _ }
 
   // No request is refused before its campaign has had the chance to count it as use.
   claim if request is :follow(_) | :next(_) | :replay(_, _) | :act(_, _) { change called }
