@@ -1,7 +1,8 @@
 # Notes
 
 ## Open questions
-- Should a `FOLLOW` that gets `ERR full` use any of its address's limit? The ticket only says that an unknown key uses none. For now it uses none either, since the limit is on campaigns that start. So it gets `ERR full` even when the address is over its limit.
+- Should a number that's added while that very trial is running be settled by that run? The ticket says that `NEXT` gives an entry in its turn, and only an entry's own turn settles it. So for now a run or a search that was under way when a number was added never settles it, and the trial is given again.
+- Should a campaign that has too much to hand on still be followed somehow? Its reproductions and added numbers can together come to more than a list's 200, and failed rechecks can take the reproductions alone past 200, after which `FOLLOW` always gets `ERR full`. For now that stands, since rule 8 lets none of them be dropped.
 
 ## Rules that must always hold
 1. My client is never failed for something that the protocol allows.
@@ -11,9 +12,11 @@
 5. Every search ends, and my client has passed with any one fault of the reproduction left out.
 6. While a pair of fault and stage is untested, each new trial tests a form that an untested pair still lacks. A pair is `passed` only if my client passed every form of it, and `failed` only if my client failed on it alone. A trial tests a fault only if no replacement comes after it.
 7. A verdict that I was given never changes, even if the server crashes, and nobody without my key can see or disturb my results.
-8. The list of a campaign that follows another has every reproduction of the old campaign, and every entry that wasn't `passed` there. The new campaign is never `covered` until it has given my client a verdict on each entry.
+8. The list of a campaign that follows another has every reproduction of the old campaign, and every entry that wasn't `passed` there. No campaign is `covered` until it has given my client a verdict on each entry, including those that I added.
 9. An entry is `passed` only if my client passed that very trial in this campaign. A failure in an older campaign never counts toward a reproduction in this one.
 10. Following a campaign changes none of its results, and neither key opens the other's campaign.
+11. A number that `RECHECK` accepted stays in my list, just once, even if the server crashes.
+12. Adding a number changes no pair, reproduction or earlier entry, and no other campaign.
 
 ## Other rules
 PROTOCOL.md has the rules for requests, verdicts, rechecks, reports and quotas. Besides those:
@@ -29,6 +32,7 @@ PROTOCOL.md has the rules for requests, verdicts, rechecks, reports and quotas. 
 - A failed trial covers none of its pairs, since one bug may have hidden another.
 - A replacement comes after another fault in a new trial only once the client has passed every form of that fault.
 - In a campaign that was saved before pairs had forms, the earlier passes of `cut` and `replace` count for no form.
-- Two campaigns with the same list, whose clients behave alike, are given the same trials.
+- Two campaigns that start with the same list, and whose clients behave alike and add the same numbers at the same points, are given the same trials.
 - A passed `REPLAY` doesn't take a reproduction off the report.
-- A `blocked` campaign still gives its untested entries, and can be followed.
+- A `blocked` campaign still takes numbers and gives its untested entries, and can be followed.
+- `RECHECK` drops no passed entry to make room, as `FOLLOW` does.
