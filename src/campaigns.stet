@@ -22,11 +22,13 @@ pub type Campaign {
   pub readonly reproductions: List<Finding> = [],
   pub readonly unconfirmed: List<Finding> = [],  // failures that didn't repeat, oldest first
   pub readonly rechecks: Rechecks = Rechecks(),
+  is_entry_waiting: Bool = false,  // The entry that's due was added after the latest turn began.
 }
   claim every finding in @reproductions { finding.is_minimal() }
 
-  // While an entry is due, the search or the open run is that entry's, so it settles no other.
-  claim if @rechecks.due() is some(trial) {
+  // A turn is a trial from NEXT and any search that it starts. Unless the entry that's due is still
+  // waiting for its turn, the search or the open run is that entry's, so it settles no other.
+  claim if not @is_entry_waiting and @rechecks.due() is some(trial) {
     if @shrinking is some(finding) {
       finding.found_in == trial
     } else if @awaits_verdict() {
@@ -100,6 +102,16 @@ pub fn Campaign.replay(edit self, trial: Trial) -> Assignment {
   claim result.trial == trial and has_started(old self, result, self) and @is_replay
 
   @start(trial, is_replay: true)
+}
+
+// Adds the trial to the list unless it's there already, and returns its entry.
+pub fn Campaign.recheck(edit self, trial: Trial) -> Recheck fails Refusal {
+  if @rechecks.entry_for(trial) is some(entry) { return entry }
+  if @rechecks.entries.size >= max_rechecks { fail Refusal.full }
+
+  // A run or a search may be under way, whose verdict would say nothing of this entry.
+  if @rechecks.due() is none { @is_entry_waiting = true }
+  @rechecks.add(trial)
 }
 
 // The trials that a campaign which follows this one has to recheck.
@@ -186,6 +198,7 @@ fn Campaign.start(edit self, trial: Trial, is_replay: Bool) -> Assignment {
   @serial += 1
   @run = Run(trial)
   @is_replay = is_replay
+  if not is_replay and @shrinking is none { @is_entry_waiting = false }
   Assignment { serial: @serial, trial }
 }
 
@@ -287,6 +300,7 @@ spec fn has_filed(before: Campaign, finding: Finding, rerun: Run, after: Campaig
 
 // What this run's verdict makes of the entry that's due.
 spec fn outcome_after(before: Campaign, run: Run) -> Outcome {
+  if before.is_entry_waiting { return :untested }
   finding = before.shrinking else return if run.has_passed() { :passed } else { :untested }
   if not finding.is_rerun(run.trial()) { return :untested }
   if run.has_failed() { :failed } else { :unconfirmed }
@@ -299,7 +313,9 @@ spec fn is_known(campaign: Campaign, run: Run) -> Bool {
 
 fn Campaign.learn_from(edit self, run: Run) {
   proved require not @awaits_verdict()
-  proved require @shrinking is not none or (@rechecks.due() else run.trial()) == run.trial()
+  proved require @is_entry_waiting
+    or @shrinking is not none
+    or (@rechecks.due() else run.trial()) == run.trial()
 
   @coverage.record(run)
   if @shrinking is some(finding) and finding.is_rerun(run.trial()) {
@@ -309,7 +325,7 @@ fn Campaign.learn_from(edit self, run: Run) {
   } else if run.has_failed() {
     @shrinking = Finding(run)
   } else {
-    @rechecks.settle(:passed)
+    @end_turn(:passed)
   }
 }
 
@@ -317,7 +333,7 @@ fn Campaign.end_search(edit self, take finding: Finding, rerun: Run) {
   proved require finding.is_rerun(rerun.trial()) and not @awaits_verdict()
 
   @shrinking = none
-  @rechecks.settle(if rerun.has_passed() { :unconfirmed } else { :failed })
+  @end_turn(if rerun.has_passed() { :unconfirmed } else { :failed })
   if rerun.has_passed() {
     @unconfirmed = @unconfirmed.last_items(max_unconfirmed - 1) + [finding]
     return
@@ -328,4 +344,10 @@ fn Campaign.end_search(edit self, take finding: Finding, rerun: Run) {
   // A failure with no faults can't be avoided, so it may be found many times.
   is_new = @reproductions.all(known => known.trial().faults != finding.trial().faults)
   if is_new { @reproductions.push(finding) }
+}
+
+fn Campaign.end_turn(edit self, outcome: Outcome) {
+  proved require @shrinking is none and not @awaits_verdict()
+
+  if not @is_entry_waiting { @rechecks.settle(outcome) }
 }

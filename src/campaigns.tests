@@ -321,3 +321,84 @@ test "a campaign gives all its entries before it's full" {
   expect campaign.outcomes() == [:failed, :failed]
   expect campaign.next(quota: 2) fails :full
 }
+
+test "an added trial goes last, and one that's listed already keeps its place and its result" {
+  var campaign = rechecking([819_54, 819_22])
+  campaign.expect_turn(819_54, passes: true)
+  expect campaign.recheck(numbered(287)) == Recheck { trial: numbered(287), outcome: :untested }
+
+  earlier = copy campaign
+  for at, number in [819_54, 819_22, 287] {
+    expect campaign.recheck(numbered(number)) == earlier.rechecks.entries[at]
+  }
+
+  expect campaign == earlier and campaign.outcomes() == [:passed, :untested, :untested]
+  expect campaign.listed_numbers() == [819_54, 819_22, 287]
+}
+
+test "a run that's open when a trial is added doesn't settle it, even if it's of that trial" {
+  var campaign = Campaign()
+  open = campaign.next()
+  added = each(open.trial, numbered(819))
+  _ = campaign.recheck(added)
+  expect campaign.next() == open
+
+  finish(edit campaign, passes: true)
+  expect campaign.outcomes() == [:untested] and campaign.total_passes() == 6
+  campaign.expect_turn(added.number(), passes: true)
+  expect campaign.outcomes() == [:passed]
+}
+
+test "nor does a search, at whatever point the trial is added" {
+  var campaign = Campaign()
+  (added_at, is_open, passes) = (each(0..3), each(true, false), each(true, false))
+  for at, number in [641131421314254, 641, 641] {
+    if is_open or at == 0 { _ = campaign.next() }
+    if at == added_at { _ = campaign.recheck(numbered(641)) }
+    expect campaign.next().trial.number() == number
+    if at < 2 { _ = campaign.answer(campaign.serial, :give_up) }
+  }
+
+  finish(edit campaign, passes)
+  expect campaign.shrinking is none and campaign.outcomes() == [:untested]
+  campaign.expect_turn(641, passes: true)
+  expect campaign.outcomes() == [:passed]
+}
+
+test "a trial that's added during an entry's turn doesn't keep that entry from being settled" {
+  var campaign = Campaign()
+  _ = campaign.recheck(numbered(819))
+  for number in [287, 417] {
+    _ = campaign.next()
+    _ = campaign.recheck(numbered(number))
+    campaign.expect_turn(819, passes: false)
+  }
+
+  expect campaign.outcomes() == [:failed, :untested, :untested]
+}
+
+test "a list of 200 takes no new trial, even if some were passed" {
+  var campaign = rechecking(List.filled_by(199, at => 100 + at))
+  campaign.expect_turn(100, passes: true)
+  expect campaign.recheck(numbered(299)) succeeds
+
+  earlier = copy campaign
+  expect campaign.recheck(numbered(300)) fails :full
+  expect campaign.recheck(numbered(100)).outcome is :passed
+  expect campaign == earlier
+}
+
+test "a campaign at its quota of reproductions still gives an added trial, and shrinks it" {
+  var campaign = rechecking([819_54])
+  while campaign.rechecks.due() is not none { _ = campaign.take_turn([numbered(819_54).faults]) }
+  expect campaign.next(quota: 1) fails :full
+
+  _ = campaign.recheck(numbered(819_22))
+  for number in [819_22, 819, 819_22] {
+    expect campaign.next(quota: 1).trial.number() == number
+    finish(edit campaign, passes: number == 819)
+  }
+
+  expect campaign.outcomes() == [:failed, :failed] and campaign.reproductions.size == 2
+  expect campaign.next(quota: 1) fails :full
+}

@@ -1,5 +1,6 @@
-// The trials that a campaign took over from the one that it follows, and how each has gone. Only
-// the trials are handed on, so no verdict of the older campaign can count in this one.
+// The trials that a campaign took over from the one that it follows or that its client added, and
+// how each has gone. Only the trials are handed on, so no verdict of the older campaign can count
+// in this one.
 import server/store
 import ./trials { Trial }
 
@@ -16,6 +17,17 @@ pub fn Rechecks.new(list: [Trial] = []) -> Rechecks {
   claim every at, entry in result.entries { entry.trial == list[at] and entry.outcome is :untested }
 
   Rechecks { entries: list.map(trial => Recheck { trial, outcome: :untested }) }
+}
+
+pub fn Rechecks.entry_for(self, trial: Trial) -> Recheck? {
+  @entries.first_where(it => it.trial == trial)
+}
+
+// Puts the trial at the end, and returns its entry.
+pub fn Rechecks.add(edit self, trial: Trial) -> Recheck {
+  entry = Recheck { trial, outcome: :untested }
+  @entries.push(entry)
+  entry
 }
 
 // The first untested entry. Its turn lasts until it's settled, through any search that it starts.

@@ -15,12 +15,21 @@ type Partner {
   unconfirmed: List<Text> = [],  // a line for every search that ended in a pass
   list: List<Trial> = [],
   settled: List<Text> = [],  // the results of the entries whose turns are over
+  is_entry_turn: Bool = false,
 }
 
 fn partner_rechecking(list: [Trial]) -> Partner { Partner { campaign: Campaign(list), list } }
 
-// Runs the next trial, with a client that passes or fails it as `passes` says.
-fn Partner.take_turn(edit self, passes: fn(Trial) -> Bool) {
+fn Partner.add(edit self, trial: Trial) {
+  @list.push_unique(trial)
+  entry = @campaign.recheck(trial)
+  expect entry.trial == trial and @says(recheck_line(entry))
+  @check_report()
+}
+
+// Runs the next trial, with a client that passes or fails it as `passes` says. Any trial in
+// `added` goes on the list while that run is open.
+fn Partner.take_turn(edit self, passes: fn(Trial) -> Bool, added: Trial? = none) {
   trial = numbered(@campaign.next().trial.number())
   tested = judged_sightings(trial)
   untested = all_faults.filter(fault => @says("PAIR {fault.label()} untested"))
@@ -29,6 +38,9 @@ fn Partner.take_turn(edit self, passes: fn(Trial) -> Bool) {
   } else if not untested.is_empty() and @search is none {
     expect tested.any(it => untested.has(it.fault) and not @passed_forms.has(it))
   }
+
+  if @search is none { @is_entry_turn = @settled.size < @list.size }
+  if added is some(extra) { @add(extra) }
 
   has_passed = passes(trial)
   finish(edit @campaign, has_passed)
@@ -62,7 +74,7 @@ fn Partner.follow_search(edit self, trial: Trial, has_passed: Bool) {
 }
 
 fn Partner.settle(edit self, result: Str) {
-  if @settled.size < @list.size { @settled.push(result) }
+  if @is_entry_turn { @settled.push(result) }
 }
 
 fn Partner.says(self, line: Str) -> Bool { report(@campaign).lines().has(line) }
@@ -206,6 +218,22 @@ test "so does that of a campaign with a list, whose entries turn up in one anoth
   var partner = partner_rechecking([819_54, 819_22_54, 819, 819_22].map(it => numbered(it)))
   partner.check_report()
   for has_passed in passes { partner.take_turn(_ => has_passed) }
+}
+
+const addable: List<Int> = [641, 641_54, 641_22_54, 641131421314254]
+
+// Most choices are past the end of `addable` and add nothing, so that new trials get turns too.
+type Choice = Int where 0 <= it < 16
+
+test "and that of a campaign whose client adds trials between its runs and during them" (
+  turns: [(Choice, Choice, Bool); 12],
+) {
+  set_time_limit(5m)
+  var partner = Partner {}
+  for (before, during, has_passed) in turns {
+    if addable.get(before) is some(number) { partner.add(numbered(number)) }
+    partner.take_turn(_ => has_passed, added: addable.get(during).map(number => numbered(number)))
+  }
 }
 
 test "a campaign that has passed every pair isn't covered while an entry is untested" {
