@@ -50,7 +50,7 @@ pub State is saved_state.Stored {
       keeps_list(earlier.rechecks.entries, later.rechecks.entries)
     })
 
-    kept_entries = tx.keeps_rule("a list or a recheck's result never changes", entries_stand)
+    kept_entries = tx.keeps_rule("an entry or its result never changes", entries_stand)
     proved require kept_entries
 
     // Removing a campaign would get around the rules above.
@@ -72,10 +72,15 @@ fn keeps_results(earlier: Campaign, later: Campaign) -> Bool {
   earlier.run?.verdict is none or later.run == earlier.run
 }
 
+// A list may only grow at its end, by untested trials that it doesn't have yet.
 fn keeps_list(earlier: [Recheck], later: [Recheck]) -> Bool {
-  later.size == earlier.size and every at, recheck in earlier {
-    later[at].trial == recheck.trial
-      and (recheck.outcome is :untested or later[at].outcome == recheck.outcome)
+  later.size >= earlier.size and every at, recheck in later {
+    if at < earlier.size {
+      recheck.trial == earlier[at].trial
+        and (earlier[at].outcome is :untested or recheck.outcome == earlier[at].outcome)
+    } else {
+      recheck.outcome is :untested and every other in 0..at { later[other].trial != recheck.trial }
+    }
   }
 }
 

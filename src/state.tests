@@ -74,9 +74,22 @@ test "the store refuses to save a changed list, or a changed result of a recheck
     (passed, forgotten),
     (untested, Campaign()),
     (untested, Campaign([numbered(287)])),
-    (untested, Campaign([numbered(819), numbered(287)])),
+    (untested, Campaign([numbered(287), numbered(819)])),
   ] {
-    expect broken_rule(earlier, later) == "a list or a recheck's result never changes"
+    expect broken_rule(earlier, later) == "an entry or its result never changes"
+  }
+}
+
+test "the store lets a list grow, but not by a trial that it has or one that's settled already" {
+  earlier = Campaign([numbered(819)])
+  expect broken_rule(earlier, Campaign([numbered(819), numbered(287)])) is none
+
+  for (before, later) in [
+    (earlier, Campaign([numbered(819), numbered(819)])),
+    (earlier, Campaign([numbered(819), numbered(287), numbered(287)])),
+    (Campaign(), after_giving_up(after_giving_up(earlier))),
+  ] {
+    expect broken_rule(before, later) == "an entry or its result never changes"
   }
 }
 
