@@ -8,6 +8,7 @@ A request is one line of words, of at most 256 bytes, that ends with LF or CR LF
 |-|-|-|
 | `JOIN` | `KEY key` | Starts a campaign. Keep the key private. |
 | `FOLLOW key` | `KEY newkey` | Starts a campaign that first rechecks the failures of that one (see below). |
+| `RECHECK key number` | `RECHECK number faults result` | Adds that trial to the campaign's list of trials to recheck (see below). |
 | `NEXT key` | `TRIAL number ticket` | Runs the trial that the server chooses. Until that run has a verdict, you get the same ticket again. |
 | `REPLAY key number` | `TRIAL number ticket` | Runs the trial with that number. It's judged, but doesn't count toward the campaign. An unfinished run is dropped without a verdict. |
 
@@ -28,7 +29,9 @@ A number is listed once, at its first place, and UNCONFIRMED lines add nothing. 
 
 `FOLLOW` counts as use of the old campaign, even when it's refused. It changes nothing else there, so an open ticket still works. From then on the two are independent.
 
-Unless a search is under way, `NEXT` gives the first untested entry, even if it has the faults of a reproduction. New trials begin when none is left.
+`RECHECK` puts a trial at the end of any campaign's list, as `untested`, and answers with the entry's line of the report. From then on it's an entry like any other. If the number is listed already, nothing changes and the line has its present result, so the request is safe to repeat. Its errors are `unknown_key`, then `unknown_trial`, and then `full` for a new number when the list has 200 entries. It counts as use of the campaign even when it's refused, and uses none of your address's limit.
+
+Unless a run from `NEXT` is open or a search is under way, `NEXT` gives the first untested entry, even if it has the faults of a reproduction or the campaign has 200 of those. New trials begin when none is left.
 
 | Result | Meaning |
 |-|-|
@@ -37,7 +40,7 @@ Unless a search is under way, `NEXT` gives the first untested entry, even if it 
 | `failed` | The client failed it, and failed the last run of the search that followed, even if that added no REPRODUCTION line. |
 | `unconfirmed` | The client failed it, but passed the last run of that search. |
 
-Only an entry's own turn settles it, and its result then never changes. A `REPLAY` doesn't settle it, nor does the same number in another entry's search. A recheck that's dropped by `REPLAY` is given again.
+Only an entry's own turn settles it, and its result then never changes. A `REPLAY` doesn't settle it, nor does the same number in another entry's search, or in a run or a search that was under way when it was added. A recheck that's dropped by `REPLAY` is given again.
 
 ## Downloading
 
@@ -133,7 +136,7 @@ Any request may get `ERR word`, which never counts against the client.
 |-|-|
 | `syntax` | The line isn't a request. The server closes the connection. |
 | `busy` | The server has no room for the connection, or couldn't save. It closes the connection. Send the request again later. |
-| `full` | The campaign has 200 reproductions, and chooses no more trials. For `FOLLOW`, the list would have more than 200. |
+| `full` | The campaign has 200 reproductions or more, and chooses no new trials. For `FOLLOW` and `RECHECK`, the list would have more than 200 entries. |
 | `too_many` | Your address has started too many campaigns, by `JOIN` and `FOLLOW` together. It may start 200 at once, and 1,000 a day after that. A `FOLLOW` that gets `unknown_key` or `full` uses none of those, and both outrank `too_many`. |
 | `unknown_key` | No campaign has this key. One may be removed after 30 days with no request but `REPORT`. |
 | `unknown_trial` | No trial has this number. |

@@ -77,6 +77,9 @@ test "a line that isn't a request closes the connection, and the lines after it 
       "GET k.1 1 -1",
       "DONE k.1 abcd",
       "REPLAY k x",
+      "RECHECK k",
+      "RECHECK k x",
+      "RECHECK k 417 418",
       "x".repeat(300),
     )
     reply = write_bytes("stranger", "{line}\nJOIN\n", 1s)
@@ -209,6 +212,7 @@ fn requests_with(key: Str) -> List<Text> {
     "GIVEUP {key}.1",
     "REPLAY {key} 819",
     "FOLLOW {key}",
+    "RECHECK {key} 417",
   ]
 }
 
@@ -493,7 +497,7 @@ test "any request but REPORT keeps a campaign for 30 more days, whatever its ans
   with_server(() => {
     key = join()
     for _ in 0..each(0, 1, 2) { _ = replay(key, 819) }  // Ticket 1 is early, current or expired.
-    requests = requests_with(key) + ["REPLAY {key} 81999"]
+    requests = requests_with(key) + ["REPLAY {key} 81999", "RECHECK {key} 81999"]
     request = requests[each(0..requests.size)]
     move_clock(day * 20)
     _ = ask("client", request)
@@ -774,5 +778,115 @@ test "so can a search that was saved by the old build" {
   with_old_data(() => {
     expect summary(follow(old_shrinking_key))
       == ["STATUS rechecking", "RECHECK {first_trial} {first_faults} untested", "END"]
+  })
+}
+
+fn recheck(key: Str, number: Int) -> Text { ask("joiner", "RECHECK {key} {number}") }
+
+test "a covered campaign is rechecking until the numbers that were added are settled" {
+  set_time_limit(120s)
+  with_server(() => {
+    key = join()
+    for _ in 0..12 { expect finish(next_ticket(key), Client()) == "PASS" }
+    expect report_without(key, "passed") == ["STATUS covered", "END"]
+
+    added = [recheck(key, 64121), recheck(key, 417)]
+    expect added == ["RECHECK 64121 cut@first untested", "RECHECK 417 none untested"]
+    expect report_without(key, "passed") == ["STATUS rechecking", added[0], added[1], "END"]
+    for number in [64121, 417] {
+      line = ask("joiner", "NEXT {key}")
+      expect line.starts_with("TRIAL {number} ") and finish(ticket_in(line), Client()) == "PASS"
+    }
+
+    expect summary(key)
+      == ["STATUS covered", "RECHECK 64121 cut@first passed", "RECHECK 417 none passed", "END"]
+    report = report_of(key)
+    expect recheck(key, 64121) == "RECHECK 64121 cut@first passed" and report_of(key) == report
+  })
+}
+
+test "RECHECK refuses an unknown key, and then a number that no trial has" {
+  with_server(() => {
+    key = join()
+    for number in [99, 41715, 4174231] { expect recheck(key, number) == "ERR unknown_trial" }
+    for number in [417, 99] { expect recheck("0".repeat(32), number) == "ERR unknown_key" }
+    expect summary(key) == ["STATUS exploring", "END"]
+  })
+}
+
+test "a list takes 200 numbers, which use none of the address's limit, and then it's full" {
+  set_time_limit(120s)
+  with_server(() => {
+    key = join()
+    lines = List.filled_by(200, at => "RECHECK {100 + at} none untested")
+    for at, line in lines { expect recheck(key, 100 + at) == line }
+    expect recheck(key, 300) == "ERR full" and recheck(key, 99) == "ERR unknown_trial"
+    expect recheck(key, 100) == "RECHECK 100 none untested"
+    expect ask("joiner", "JOIN").starts_with("KEY ")
+
+    // A refusal counts as use.
+    move_clock(day * 20)
+    expect recheck(key, 300) == "ERR full"
+    move_clock(day * 20)
+    _ = join()
+    expect summary(key) == ["STATUS rechecking"] + lines + ["END"]
+  })
+}
+
+test "a ticket outlasts a RECHECK and a power failure, and its verdict doesn't settle the entry" {
+  with_server(() => {
+    key = join()
+    ticket = next_ticket(key)
+    entry = recheck(key, 417)
+    expect summary(key) == ["STATUS rechecking", entry, "END"]
+    restart()
+    expect next_ticket(key) == ticket and finish(ticket, Client()) == "PASS"
+    expect summary(key) == ["STATUS rechecking", entry, "END"]
+    expect ask("joiner", "NEXT {key}") == "TRIAL 417 {key}.2"
+  })
+}
+
+test "numbers that are added together are each listed once" {
+  with_server(() => {
+    key = join()
+    requests = ["RECHECK {key} 417", "RECHECK {key} 819", "RECHECK {key} 0417"]
+    replies = simulate(only: [], () => tasks.map_index(3, i => ask("client-{i}", requests[i])))
+    (one, other) = ("RECHECK 417 none untested", "RECHECK 819 none untested")
+    expect replies == [one, other, one]
+    expect summary(key).sorted() == ["END", one, other, "STATUS rechecking"]
+  })
+}
+
+test "a RECHECK that races with NEXT is settled only if NEXT gave its trial" {
+  with_server(() => {
+    key = join()
+    requests = ["NEXT {key}", "RECHECK {key} 417"]
+    replies = simulate(only: [], () => tasks.map_index(2, i => ask("client-{i}", requests[i])))
+    expect finish(ticket_in(replies[0]), Client()) == "PASS"
+    outcome = if replies[0].starts_with("TRIAL 417 ") { "passed" } else { "untested" }
+    expect summary(key)[1..] == ["RECHECK 417 none {outcome}", "END"]
+  })
+}
+
+test "whatever fails, a number that was accepted is listed, and asking again lists it once" {
+  with_server(() => {
+    key = join()
+    expect summary(key) == ["STATUS exploring", "END"]
+    reply = simulate(() => ask("client", "RECHECK {key} 417"))
+    restart()
+    listed: List<Text> = ["STATUS rechecking", "RECHECK 417 none untested", "END"]
+    if reply.starts_with("RECHECK") { expect summary(key) == listed }
+    expect recheck(key, 417) == listed[1] and summary(key) == listed
+  })
+}
+
+test "a search that was saved by the old build doesn't settle a number that's added" {
+  with_old_data(() => {
+    entry = recheck(old_shrinking_key, 641)
+    give_up(old_shrinking_key, times: 2)
+    expect summary(old_shrinking_key)[0] == "STATUS blocked"
+    expect summary(old_shrinking_key)[2..] == [entry, "END"]
+    expect finish(next_ticket(old_shrinking_key), Client()) == "PASS"
+    expect summary(old_shrinking_key)[2..] == ["RECHECK 641 none passed", "END"]
   })
 }

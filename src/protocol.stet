@@ -13,6 +13,7 @@ pub type Request =
   | follow(key: Text)
   | next(key: Text)
   | replay(key: Text, number: Size)
+  | recheck(key: Text, number: Size)
   | act(Ticket, Action)
   | report(key: Text)
 
@@ -23,6 +24,7 @@ pub fn parse(line: [u8]) -> Request? {
     ["FOLLOW", key] => :follow(key)
     ["NEXT", key] => :next(key)
     ["REPLAY", key, number] => :replay(key, try parse_number(number))
+    ["RECHECK", key, number] => :recheck(key, try parse_number(number))
     ["GET", ticket] => :act(try parse_ticket(ticket), :get(none))
     ["GET", ticket, version, pieces] => {
       held = Held { version: try parse_number(version), pieces: try parse_number(pieces) }

@@ -26,6 +26,7 @@ test "a key and a trial number are read whole" (number: Size) {
   expect parse("NEXT {key}") == :next(key) and parse("REPORT {key}") == :report(key)
   expect parse("FOLLOW {key}") == :follow(key)
   expect parse("REPLAY {key} {number}") == :replay(key, number)
+  expect parse("RECHECK {key} {number}") == :recheck(key, number)
 }
 
 test "a checksum that's too short or too long isn't one" {

@@ -52,7 +52,7 @@ fn finding_line(heading: Str, finding: Finding) -> Text {
   "{heading} {trial} {finding.found_in.number()} {protocol.describe(finding.mistake())}"
 }
 
-fn recheck_line(entry: Recheck) -> Text {
+pub fn recheck_line(entry: Recheck) -> Text {
   "RECHECK {entry.trial.number()} {entry.trial.faults_label()} {entry.outcome.name}"
 }
 

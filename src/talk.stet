@@ -104,7 +104,9 @@ fn respond(request: Request, source: u64) -> Response {
   claim before rate.spend(_, _, _) { request is :join or change returned _ }
 
   // No request is refused before its campaign has had the chance to count it as use.
-  claim if request is :follow(_) | :next(_) | :replay(_, _) | :act(_, _) { change called }
+  claim if request is :follow(_) | :next(_) | :replay(_, _) | :recheck(_, _) | :act(_, _) {
+    change called
+  }
 
   // The client is told what the judge answered.
   claim if succeeds and request is :act(_, _) {
@@ -125,7 +127,7 @@ fn respond(request: Request, source: u64) -> Response {
       :follow(_) => (reason is :too_many and rate.spend returned false)
         or any change(_, _) failed Refusal(it) { it == reason }
       :report(_) => reason is :unknown_key and State.campaign failed
-      :next(_) | :replay(_, _) | :act(_, _) => any change(_, _) failed Refusal(it) { it == reason }
+      else => any change(_, _) failed Refusal(it) { it == reason }
     }
   }
 
@@ -176,6 +178,13 @@ fn respond(request: Request, source: u64) -> Response {
 
       :lines(protocol.trial_line(key, assignment))
     }
+    :recheck(key, number) => {
+      entry = change(key, campaign => {
+        campaign.recheck(trials.from_number(number) else fail Refusal.unknown_trial)
+      })
+
+      :lines(reports.recheck_line(entry))
+    }
     :act(ticket, action) => {
       answer = change(ticket.key, campaign => {
         claim if fails {
@@ -205,7 +214,8 @@ fn start_campaign(list: [Trial], source: u64) -> Response {
 spec fn has_key(request: Request, key: Str) -> Bool {
   match request {
     :join => false
-    :follow(given) | :next(given) | :replay(given, _) | :report(given) => given == key
+    :follow(given) | :next(given) | :replay(given, _) | :recheck(given, _) | :report(given) =>
+      given == key
     :act(ticket, _) => ticket.key == key
   }
 }
