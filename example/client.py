@@ -2,7 +2,7 @@
 """A download client and a harness for it, written from PROTOCOL.md.
 
 It runs a campaign and prints its key and its report. Give it a --bug to see one being found,
-and then --follow that key to recheck it.
+and then --follow that key to recheck it. --recheck adds trial numbers from elsewhere.
 """
 import argparse
 import hashlib
@@ -126,6 +126,11 @@ def follow(address, key):
     return ask(address, f"FOLLOW {key}")[0][1]
 
 
+def recheck(address, key, number):
+    """Adds a trial to the campaign's list, and returns the words of its entry."""
+    return ask(address, f"RECHECK {key} {number}")[0]
+
+
 def run_campaign(address, key, bug=None, min_runs=0, show=print):
     """Runs trials until there's nothing left to recheck, cover or shrink, and returns the report."""
     runs = 0
@@ -145,8 +150,12 @@ def main():
     mode = parser.add_mutually_exclusive_group()
     mode.add_argument("--follow", metavar="KEY", help="first recheck the failures of that campaign")
     mode.add_argument("--replay", metavar="NUMBER", help="run just this trial")
+    parser.add_argument("--recheck", metavar="NUMBER", type=int, nargs="+", action="extend",
+                        default=[], help="add these trials to the list before the first trial")
     parser.add_argument("--runs", type=int, default=0, help="run at least this many trials")
     args = parser.parse_args()
+    if args.replay and args.recheck:
+        parser.error("argument --recheck: not allowed with argument --replay")
     host, port = args.server.rsplit(":", 1)
     address = (host, int(port))
 
@@ -156,6 +165,8 @@ def main():
         print(number, *verdict)
     else:
         print("KEY", key, flush=True)
+        for number in args.recheck:
+            recheck(address, key, number)
         for line in run_campaign(address, key, args.bug, args.runs):
             print(*line)
 

@@ -1,7 +1,9 @@
 #!/usr/bin/env python3
 """Finds bugs, mends them and rechecks them against the built server, over real sockets."""
+import contextlib
 import os
 import pathlib
+import signal
 import subprocess
 import sys
 
@@ -107,14 +109,71 @@ def check_unmended():
     assert "RECHECK 556414243 cut@resume,damage@resume,replace@resume failed" in lines, lines
 
 
-command = [os.environ["PROGRAM"], "--listen", "%s:%d" % ADDRESS]
-with subprocess.Popen(command, stdout=subprocess.PIPE) as server:
-    try:
-        assert server.stdout.readline().startswith(b"listening")
-        first_key = find_cut_bug()
-        check_mended(first_key)
-        check_partly_mended(first_key)
-        check_unmended()
-    finally:
-        server.terminate()
-assert server.returncode == 0
+def add(key, number):
+    return " ".join(client.recheck(ADDRESS, key, number))
+
+
+def check_added_failure():
+    """The same bug is found at once from its number."""
+    key, entry = client.join(ADDRESS), "RECHECK 556414243 cut@resume,damage@resume,replace@resume"
+    assert add(key, 556414243) == f"{entry} untested"
+    lines = report(key)
+    assert lines[0] == "STATUS rechecking" and lines[21:] == [f"{entry} untested", "END"], lines
+    assert column(lines, "PAIR", 2) == ["untested"] * 20, lines
+
+    numbers = [int(take_turn(key, {"41", "42", "43"})) for _ in range(7)]
+    assert numbers == [556414243, 556, 55641, 5564243, 5564143, 5564142, 556414243], numbers
+    lines = report(key)
+    assert lines[0] == "STATUS exploring" and lines[22:] == [f"{entry} failed", "END"], lines
+    assert column(lines, "REPRODUCTION", 1) == ["556414243"], lines
+
+
+def check_example_adds(old_key):
+    _, lines = run_example("--recheck", "72143", "556414243")
+    assert lines[:2] == ["72143 PASS", "556414243 PASS"] and "STATUS covered" in lines, lines
+    assert lines[-3:] == [
+        "RECHECK 72143 replace@resume passed",
+        "RECHECK 556414243 cut@resume,damage@resume,replace@resume passed",
+        "END",
+    ], lines
+
+    _, lines = run_example("--follow", old_key, "--recheck", "417", "33751", "--recheck", "819")
+    assert lines[:5] == [f"{number} PASS" for number in [64121, 33751, 10231, 417, 819]], lines
+
+
+def check_added_numbers_last(old_key):
+    """The list is the same after the server is killed, and in the campaign that follows."""
+    numbers = ["64121", "33751", "10231", "72143"]
+    with running_server(kill=True):
+        old_report = report(old_key)
+        key = client.follow(ADDRESS, old_key)
+        assert add(key, 33751) == "RECHECK 33751 cut@last untested"
+        assert add(key, 72143) == "RECHECK 72143 replace@resume untested"
+        assert column(report(key), "RECHECK", 1) == numbers
+
+    with running_server():
+        assert column(report(key), "RECHECK", 1) == numbers
+        assert column(report(client.follow(ADDRESS, key)), "RECHECK", 1) == numbers
+        assert report(old_key) == old_report
+
+
+@contextlib.contextmanager
+def running_server(kill=False):
+    command = [os.environ["PROGRAM"], "--listen", "%s:%d" % ADDRESS]
+    with subprocess.Popen(command, stdout=subprocess.PIPE) as server:
+        try:
+            assert server.stdout.readline().startswith(b"listening")
+            yield
+        finally:
+            server.send_signal(signal.SIGKILL if kill else signal.SIGTERM)
+    assert server.returncode == (-signal.SIGKILL if kill else 0)
+
+
+with running_server():
+    first_key = find_cut_bug()
+    check_mended(first_key)
+    check_partly_mended(first_key)
+    check_unmended()
+    check_added_failure()
+    check_example_adds(first_key)
+check_added_numbers_last(first_key)
