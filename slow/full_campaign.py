@@ -1,5 +1,9 @@
 #!/usr/bin/env python3
-"""Fills a campaign with the largest reproductions, and follows it. Run `stet build` first."""
+"""Fills a campaign with the largest reproductions, follows it, and adds a full list to it.
+
+Run `stet build` first.
+"""
+import itertools
 import pathlib
 import subprocess
 import sys
@@ -26,7 +30,7 @@ def give_up(address, key):
     return number
 
 
-def fill(address, key):
+def fill(address, key, reproductions=200):
     """The client gives up on any six faults, and passes with fewer."""
     try:
         for _ in range(5000):
@@ -40,7 +44,7 @@ def fill(address, key):
     else:
         raise AssertionError("the campaign never filled up")
 
-    assert len(set(column(address, key, "REPRODUCTION", 2))) == 200
+    assert len(set(column(address, key, "REPRODUCTION", 2))) == reproductions
 
 
 def follow(address, old_key, numbers):
@@ -69,7 +73,7 @@ def check_overflow(address, old_key, numbers):
 
 
 def check_failing_again(address, old_key, numbers):
-    """This gives the largest campaign, with 200 reproductions and 200 entries."""
+    """All 200 entries become reproductions again."""
     key = follow(address, old_key, numbers)
     fill(address, key)
     assert column(address, key, "RECHECK", 3) == ["failed"] * 200
@@ -77,10 +81,27 @@ def check_failing_again(address, old_key, numbers):
     follow(address, key, numbers)
 
 
+def check_adding(address, key, numbers):
+    """This gives the largest campaign, with 400 reproductions and 200 entries."""
+    codes = [f"{stage}{kind}" for stage in range(1, 6) for kind in range(1, 5)]
+    sequences = map("".join, itertools.combinations(codes, client.MAX_FAULTS))
+    known = {number[3:] for number in numbers}
+    added = [f"819{faults}" for faults in sequences if faults not in known][:200]
+    for number in added:
+        assert client.recheck(address, key, number)[1::2] == [number, "untested"]
+    assert reply_to(address, f"RECHECK {key} 417") == b"ERR full\n"
+
+    fill(address, key, reproductions=400)
+    assert column(address, key, "RECHECK", 3) == ["failed"] * 200
+    assert column(address, key, "REPRODUCTION", 1) == numbers + added
+    assert client.recheck(address, key, added[-1])[1::2] == [added[-1], "failed"]
+    assert reply_to(address, f"FOLLOW {key}") == b"ERR full\n"
+
+
 def check_full_campaign(address):
     key = client.join(address)
     fill(address, key)
-    for check in [check_dropping, check_overflow, check_failing_again]:
+    for check in [check_dropping, check_overflow, check_failing_again, check_adding]:
         check(address, key, column(address, key, "REPRODUCTION", 1))
 
 
