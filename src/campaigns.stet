@@ -82,6 +82,11 @@ pub fn Campaign.next(edit self, quota: Size = max_reproductions) -> Assignment f
     }
   }
 
+  // An entry waits until the turn that's under way has ended, and no longer.
+  claim if succeeds {
+    @is_entry_waiting == (old @is_entry_waiting and (old self).is_in_turn())
+  }
+
   if @run is some(run) and run.verdict is none and not @is_replay {
     return Assignment { serial: @serial, trial: run.trial() }
   }
@@ -98,7 +103,7 @@ fn Campaign.choose_trial(self, quota: Size) -> Trial fails Refusal {
 
 // Starts a run of the client's own choice. An unfinished run is dropped without a verdict.
 pub fn Campaign.replay(edit self, trial: Trial) -> Assignment {
-  claim has_same_results(self, old self)
+  claim has_same_results(self, old self) and @is_entry_waiting == old @is_entry_waiting
   claim result.trial == trial and has_started(old self, result, self) and @is_replay
 
   @start(trial, is_replay: true)
@@ -106,12 +111,52 @@ pub fn Campaign.replay(edit self, trial: Trial) -> Assignment {
 
 // Adds the trial to the list unless it's there already, and returns its entry.
 pub fn Campaign.recheck(edit self, trial: Trial) -> Recheck fails Refusal {
+  claim if (old @rechecks).has(trial) {
+    succeeds
+      and result.trial == trial
+      and @rechecks.entries.has(result)
+      and identical(self, old self)
+  } else if old @rechecks.entries.size >= 200 {
+    fails :full and identical(self, old self)
+  } else {
+    succeeds
+      and result == Recheck { trial, outcome: :untested }
+      and @rechecks.entries == old @rechecks.entries + [result]
+      and @is_entry_waiting == (old @is_entry_waiting or (old @rechecks).due() is none)
+  }
+
+  // No pair, reproduction, search or run changes.
+  claim identical(self, Campaign {
+    ..old self,
+    rechecks: @rechecks,
+    is_entry_waiting: @is_entry_waiting,
+  })
+
   if @rechecks.entry_for(trial) is some(entry) { return entry }
   if @rechecks.entries.size >= max_rechecks { fail Refusal.full }
 
   // A run or a search may be under way, whose verdict would say nothing of this entry.
   if @rechecks.due() is none { @is_entry_waiting = true }
   @rechecks.add(trial)
+}
+
+pub spec fn Campaign.has_no_room_for(self, trial: Trial) -> Bool {
+  @rechecks.entries.size >= 200 and not @rechecks.has(trial)
+}
+
+// A verdict on the run that was open when a trial was added doesn't settle the new entry, even if
+// that run is of the same trial. Nothing calls this.
+pub fn open_run_leaves_added_entry(
+  edit campaign: Campaign,
+  trial: Trial,
+  action: Action,
+) -> ProofOnly<Bool> fails nothing {
+  claim result
+
+  at = campaign.rechecks.entries.size
+  _ = campaign.recheck(trial) catch _ { return proof_only(true) }
+  _ = campaign.answer(campaign.serial, action) catch _ { return proof_only(true) }
+  proof_only(campaign.rechecks.entries[at..].all(entry => entry.outcome is :untested))
 }
 
 // The trials that a campaign which follows this one has to recheck.
@@ -167,6 +212,8 @@ spec fn Campaign.awaits_verdict(self) -> Bool {
   @run is some(run) and run.verdict is none and not @is_replay
 }
 
+spec fn Campaign.is_in_turn(self) -> Bool { @awaits_verdict() or @shrinking is not none }
+
 // Whether the campaign is at the start of the trial that the client was told of, with a new ticket.
 spec fn has_started(before: Campaign, assignment: Assignment, after: Campaign) -> Bool {
   after.serial == before.serial + 1
@@ -213,6 +260,7 @@ pub fn Campaign.answer(edit self, serial: Size, action: Action) -> Answer fails 
   }
 
   claim @serial == old @serial and @is_replay == old @is_replay
+  claim @is_entry_waiting == old @is_entry_waiting
 
   // The campaign learns from each run that it chose, as that gets its verdict, and from nothing
   // else.

@@ -23,8 +23,14 @@ pub fn Rechecks.entry_for(self, trial: Trial) -> Recheck? {
   @entries.first_where(it => it.trial == trial)
 }
 
+pub spec fn Rechecks.has(self, trial: Trial) -> Bool {
+  any entry in @entries { entry.trial == trial }
+}
+
 // Puts the trial at the end, and returns its entry.
 pub fn Rechecks.add(edit self, trial: Trial) -> Recheck {
+  proved require not @has(trial)
+
   entry = Recheck { trial, outcome: :untested }
   @entries.push(entry)
   entry

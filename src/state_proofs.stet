@@ -5,11 +5,18 @@ part of state
 import ./campaigns { Assignment }
 import ./runs { Action, Answer }
 
-pub type Question = follow | next | replay(Trial) | act(serial: Size, action: Action) | report
+pub type Question =
+  | follow
+  | next
+  | replay(Trial)
+  | recheck(Trial)
+  | act(serial: Size, action: Action)
+  | report
 
 type Outcome =
   | listed(List<Trial>)
   | assigned(Assignment)
+  | added(Recheck)
   | answered(Answer)
   | shown(Campaign)
   | refused(Refusal)
@@ -24,6 +31,8 @@ fn outcome_of(edit state: State, key: Str, now: Moment, question: Question) -> O
       :next => :assigned(state.use_campaign(key, now, campaign => campaign.next()).value())
       :replay(trial) =>
         :assigned(state.use_campaign(key, now, campaign => campaign.replay(trial)).value())
+      :recheck(trial) =>
+        :added(state.use_campaign(key, now, campaign => campaign.recheck(trial)).value())
       :act(serial, action) =>
         :answered(state.use_campaign(key, now, campaign => campaign.answer(serial, action)).value())
       :report => :shown(state.campaign(key))
@@ -39,6 +48,7 @@ spec fn has_grounds(entry: Entry?, question: Question, reason: Refusal) -> Bool 
   match question {
     :follow => reason is :full and campaign.has_too_much_to_hand_on()
     :next => reason is :full and campaign.reproductions.size >= 200
+    :recheck(trial) => reason is :full and campaign.has_no_room_for(trial)
     :act(serial, _) =>
       reason is :expired_ticket and (serial != campaign.serial or campaign.run is none)
     :replay(_) | :report => false
@@ -103,4 +113,22 @@ pub fn following_changes_nothing(edit state: State, key: Str, now: Moment) -> Pr
   }
 
   proof_only(given == expected and identical(state.entry_for(key)?.campaign, earlier))
+}
+
+// The entry that RECHECK answers with is in the list that's saved.
+pub fn added_entry_is_kept(
+  edit state: State,
+  key: Str,
+  now: Moment,
+  trial: Trial,
+) -> ProofOnly<Bool> fails nothing {
+  claim result
+
+  attempt = state.use_campaign(key, now, campaign => campaign.recheck(trial)) catch _ {
+    return proof_only(true)
+  }
+
+  :done(entry) = attempt else return proof_only(true)
+  saved = state.campaign(key) catch _ { return proof_only(false) }
+  proof_only(entry.trial == trial and saved.rechecks.entries.has(entry))
 }

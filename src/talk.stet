@@ -82,6 +82,10 @@ fn respond(request: Request, source: u64) -> Response {
     request is :replay(_, number) and trials.from_number(number) == trial
   }
 
+  claim before Campaign.recheck(_, trial) {
+    request is :recheck(_, number) and trials.from_number(number) == trial
+  }
+
   // A request opens no campaign but that of its own key, and a new key is all random.
   claim before State.use_campaign(_, key, _, _) { has_key(request, key) }
   claim before State.campaign(_, key) { has_key(request, key) }
@@ -138,6 +142,10 @@ fn respond(request: Request, source: u64) -> Response {
     }
   }
 
+  claim if succeeds and request is :recheck(_, _) {
+    any Campaign.recheck(_, _) returned entry { result == :lines(reports.recheck_line(entry)) }
+  }
+
   claim if succeeds and request is :report(_) {
     any State.campaign(_, _) returned campaign { result == :lines(reports.report(campaign)) }
   }
@@ -180,6 +188,16 @@ fn respond(request: Request, source: u64) -> Response {
     }
     :recheck(key, number) => {
       entry = change(key, campaign => {
+        claim if fails {
+          if trials.from_number(number) is some(trial) {
+            fails :full and (old campaign).has_no_room_for(trial)
+          } else {
+            fails :unknown_trial
+          }
+        }
+
+        claim if fails { identical(campaign, old campaign) }
+
         campaign.recheck(trials.from_number(number) else fail Refusal.unknown_trial)
       })
 
