@@ -35,4 +35,4 @@ PROTOCOL.md has the rules for requests, verdicts, rechecks, reports and quotas. 
 - Two campaigns that start with the same list, and whose clients behave alike and add the same numbers at the same points, are given the same trials.
 - A passed `REPLAY` doesn't take a reproduction off the report.
 - A `blocked` campaign still takes numbers and gives its untested entries, and can be followed.
-- `RECHECK` drops no passed entry to make room, as `FOLLOW` does.
+- Unlike `FOLLOW`, `RECHECK` drops no passed entry to make room.
