@@ -862,9 +862,15 @@ test "a RECHECK that races with NEXT is settled only if NEXT gave its trial" {
     key = join()
     requests = ["NEXT {key}", "RECHECK {key} 417"]
     replies = simulate(only: [], () => tasks.map_index(2, i => ask("client-{i}", requests[i])))
-    expect finish(ticket_in(replies[0]), Client()) == "PASS"
-    outcome = if replies[0].starts_with("TRIAL 417 ") { "passed" } else { "untested" }
-    expect summary(key)[1..] == ["RECHECK 417 none {outcome}", "END"]
+    (runs, outcome) = if replies[0].starts_with("TRIAL 417 ") {
+      (2, "failed")
+    } else {
+      (3, "untested")
+    }
+
+    give_up(key, times: runs)
+    lines = summary(key)
+    expect lines[0] == "STATUS blocked" and lines[2..] == ["RECHECK 417 none {outcome}", "END"]
   })
 }
 
