@@ -52,3 +52,46 @@ I didn't try the removal after 30 days, or a full disk.
 
 ### What README.md called proved
 On a scratch copy, all 141 claims still held after two slips in src/talk.stet: having `RECHECK` also start a run, and saving a time of use that's ten days early. Each makes false a sentence that README.md called proved.
+
+## 2027-01-09, a second review, at 2491d77
+
+The code hasn't changed since the review above, so bug 1 is still open. This one looked elsewhere.
+
+### Bug 2: a `JOIN` that gets `ERR busy` uses up its address's limit
+
+**Input.** Start a new server, and stop it from saving, as a full disk would. Run four example clients, which each send `JOIN` again once a second, and then let it save:
+
+    tmp/main --listen 127.0.0.1:7070 --data data & server=$!
+    sleep 2
+    prlimit --pid $server --fsize=0:
+    (for i in 1 2 3 4; do python3 example/client.py 127.0.0.1:7070 & done; wait)
+    prlimit --pid $server --fsize=unlimited:
+    sleep 3
+    python3 example/client.py 127.0.0.1:7070
+
+**The right answer** is `ERR busy` while the server can't save, and a `KEY` once it can. PROTOCOL.md says to send the request again after `busy`, and that `too_many` means "Your address has started too many campaigns". It may start 200 at once, and this address has started none.
+
+**The program** gives all four clients `ERR too_many` after 50 seconds. Once it can save again, the fifth gets `ERR too_many` too, while another address gets a `KEY`. The first address then gets one key every 86 seconds, so its 200 would take nearly five hours to come back. No result is lost.
+
+### For the owner to decide
+None of these breaks a rule in the documents, but each could hurt a partner. I saw each one.
+- **One stray failure during a search hides a real one.** A client always fails 556414243, and adds that number. It fails it, and then sends one stray `GIVEUP` on the search's first trial, 556. Only 556 is run again. The entry ends as `unconfirmed`, and the campaign is `covered` with no reproduction.
+- **No piece ever follows a damaged or repeated one in the same reply.** PROTOCOL.md doesn't promise that, or say that it goes untested. A client that spoils its file whenever one does follow is `covered`, with no reproduction after 300 trials.
+- **A very slow reader gets a reset that isn't one of its trial's faults.** On trial 813, which has none, the connection is reset if the client reads a steady 1 KB/s, or pauses for 70 seconds, as at a breakpoint. At 4 KB/s, or after 50 seconds, it isn't. PROTOCOL.md says that a client may take as long as it likes, and warns only that a silent connection is closed.
+- **A replacement that shrinks the file needn't be tested at each stage.** A client that doesn't truncate its file for a smaller version is told `replace@middle passed`, and fails `REPLAY 10033`. It does get a reproduction for `replace@last`.
+- **Each `--replay` of the example client starts a campaign.** So the 201st in a row gets `ERR too_many`. It also exits with 0 after a `FAIL`, which a script would take for success.
+- **The example client can't use an IPv6 address as the server takes it.** Given `[::1]:PORT`, it waits a minute and says that the server isn't answering. `::1:PORT` works.
+- **A restart gives every address a new 200 campaigns,** even one that had just been refused.
+
+### What I tried, and found nothing wrong with
+- Data from the builds at 3073a78, 4dc5b02, 8c5cc82 and 5d553d2, with 75 campaigns each, most of them left during a run or a search. Open tickets and reproductions were kept, each client's bug was found, and the example client failed its reproductions when they were replayed.
+- Writes that fail partway through adding numbers, by a limit on the size of files. The server said `busy`, still gave reports, and recovered without a restart. The list had as many entries as were accepted.
+- A store that has filled its memory, and a restart while it's full.
+- Removal after 30 days, on data from a scratch build that dated its campaigns early. Each `JOIN` removed 100 once they were due, even with the store full. A refused `RECHECK` kept a campaign, and a `REPORT` didn't.
+- A request sent a byte at a time, one sent after 45 seconds, and a client that closes its sending side before it reads.
+- 300 clients on a file of over 7 MB, 400 `DONE`s at once, and 3,000 queued `REPORT`s of a full list.
+- The limit on `JOIN` with IPv4 and IPv6 clients on one port.
+- 1,500 trials of a correct client. None came twice, and the first 300 had every two faults together.
+- Eleven new buggy clients, such as one that keeps an old version's count of pieces, and one that copes with only one replacement. Each got a reproduction.
+
+I didn't try a disk that's really full, or a clock that jumps.
