@@ -1,4 +1,5 @@
 // These read a report as a partner would, and hold it against the partner's own diary of verdicts.
+import ./downloads { Download }
 import ./helpers { finish, numbered }
 import ./trials { Trial }
 import ./witnesses { Sighting, judged_sightings, sightings_in, sightings_of }
@@ -16,6 +17,7 @@ type Partner {
   list: List<Trial> = [],
   settled: List<Text> = [],  // the results of the entries whose turns are over
   is_entry_turn: Bool = false,
+  gives_up_after: Size? = none,  // how many GETs a failure takes, if it doesn't get the whole file
 }
 
 fn partner_rechecking(list: [Trial]) -> Partner { Partner { campaign: Campaign(list), list } }
@@ -43,7 +45,13 @@ fn Partner.take_turn(edit self, passes: fn(Trial) -> Bool, added: Trial? = none)
   if added is some(extra) { @add(extra) }
 
   has_passed = passes(trial)
-  finish(edit @campaign, has_passed)
+  if not has_passed and @gives_up_after is some(gets) {
+    for _ in 0..gets { _ = @campaign.answer(@campaign.serial, :get(none)) }
+    _ = @campaign.answer(@campaign.serial, :give_up)
+  } else {
+    finish(edit @campaign, has_passed)
+  }
+
   if has_passed {
     @passed.push(trial)
     @passed_forms.append(tested)
@@ -258,4 +266,33 @@ test "a blocked campaign says so while entries are untested, and still gives the
 
   partner.take_turn(_ => true)
   expect partner.says("STATUS blocked") and partner.says("RECHECK 81954 repeat@last passed")
+}
+
+// How many GETs a client that resumes has to send for the whole file.
+fn gets_needed(trial: Trial) -> Int {
+  var download = Download(trial), gets = 0
+  while not download.is_complete() {
+    _ = download.reply_to(none)
+    gets += 1
+  }
+
+  gets
+}
+
+// For a client that passes every fault alone, but not every trial.
+fn expect_limit_is_shown(gives_up_after: Size, is_within_limit: fn(Trial) -> Bool) {
+  var partner = Partner { gives_up_after }
+  partner.cover(300, is_within_limit)
+  expect partner.lines("PAIR ").count(line => line.ends_with(" passed")) == 20
+  expect not partner.reported.is_empty()
+}
+
+test "a client that gives up after five GETs is covered, and shown its limit" {
+  set_time_limit(5m)
+  expect_limit_is_shown(gives_up_after: 5, trial => gets_needed(trial) <= 5)
+}
+
+test "a client that gives up at once on three faults is covered, and shown its limit" {
+  set_time_limit(5m)
+  expect_limit_is_shown(gives_up_after: 0, trial => trial.faults.size < 3)
 }
