@@ -1,4 +1,5 @@
 // These read a report as a partner would, and hold it against the partner's own diary of verdicts.
+import random
 import ./downloads { Download }
 import ./helpers { finish, numbered }
 import ./trials { Trial }
@@ -287,12 +288,32 @@ fn expect_limit_is_shown(gives_up_after: Size, is_within_limit: fn(Trial) -> Boo
   expect not partner.reported.is_empty()
 }
 
-test "a client that gives up after five GETs is covered, and shown its limit" {
+// One fault takes up to four GETs.
+test "a client that gives up after some number of GETs is covered, and shown its limit" {
   set_time_limit(5m)
-  expect_limit_is_shown(gives_up_after: 5, trial => gets_needed(trial) <= 5)
+  limit = each(4..=7)
+  expect_limit_is_shown(gives_up_after: limit, trial => gets_needed(trial) <= limit)
 }
 
-test "a client that gives up at once on three faults is covered, and shown its limit" {
+test "a client that gives up at once on some number of faults is covered, and shown its limit" {
   set_time_limit(5m)
-  expect_limit_is_shown(gives_up_after: 0, trial => trial.faults.size < 3)
+  limit = each(2..=6)
+  expect_limit_is_shown(gives_up_after: 0, trial => trial.faults.size < limit)
+}
+
+// Of ten combinations, how many a client fails.
+type Tenths = Int where 1 <= it <= 10
+
+test "whichever combinations a client fails, the pairs that it passes alone are passed" (
+  seed: Int,
+  tenths: Tenths,
+) {
+  set_time_limit(5m)
+  var partner = Partner { gives_up_after: 0 }
+  partner.cover(300, trial => {
+    var rng = random.stream(seed, trial.number())
+    trial.faults.size < 2 or rng.below(10) >= tenths
+  })
+
+  expect partner.lines("PAIR ").all(line => line.ends_with(" passed"))
 }
