@@ -27,6 +27,7 @@ PROTOCOL.md has the rules for requests, verdicts, rechecks, reports and quotas. 
 - Even a trial with no faults takes two `GET`s, because the first reply stops after the middle piece.
 - While shrinking, a failure for any reason counts, even if the first failure had another.
 - Rechecks and the trials of a search, including its last, aren't new trials in the sense of rule 6, so they needn't have an untested pair.
+- Entries, searches, replays and dropped runs don't count among the first new trials, which combine faults. A campaign that was saved before those were counted starts counting from none.
 - A search whose faults already have a reproduction still ends with a second run, but failing that adds no line to the report.
 - A reproduction that was saved after just one failure stays in the report.
 - A failed trial covers none of its pairs, since one bug may have hidden another.

@@ -14,7 +14,9 @@ A request is one line of words, of at most 256 bytes, that ends with LF or CR LF
 
 A ticket stands for one run of one trial, and works until the campaign's next run starts. It contains the key, so keep it private too.
 
-`NEXT` picks the pairs of fault and stage that the client has passed least often. While a pair is untested, each new trial tests a form (see below) that an untested pair still lacks. After a failure it gives smaller trials on the same file, until the client has passed with each one of the remaining faults left out. It then gives the smallest trial that the client failed once more, with a new ticket, and that verdict ends the search:
+`NEXT` picks the pairs of fault and stage that the client has passed least often. While a pair is untested, each new trial tests a form (see below) that an untested pair still lacks. The first twelve new trials combine up to six faults, which shows up a limit on retries. After those, or once there are twelve reproductions, each new trial has just one fault until no pair is untested. So a client with such a limit still gets to the end.
+
+After a failure, `NEXT` gives smaller trials on the same file, until the client has passed with each one of the remaining faults left out. It then gives the smallest trial that the client failed once more, with a new ticket, and that verdict ends the search:
 - If the client fails again, for any reason, the trial is a *reproduction*, and later trials avoid that combination of faults. So start a new campaign for each new build of the client, by `FOLLOW`.
 - If the client passes, that's a pass like any other, and the earlier failure is *unconfirmed*. It doesn't fail a pair, block the campaign or count toward `full`, and later trials don't avoid it.
 

@@ -10,6 +10,9 @@ const max_reproductions = 200
 const max_unconfirmed = 20
 const max_rechecks = 200
 
+// How many new trials combine faults before the untested pairs are each given alone.
+const combined_trials = 12
+
 // Why a request isn't carried out. None of these counts against the client.
 pub type Refusal = unknown_key | unknown_trial | expired_ticket | full | too_many
 
@@ -23,6 +26,7 @@ pub type Campaign {
   pub readonly unconfirmed: List<Finding> = [],  // failures that didn't repeat, oldest first
   pub readonly rechecks: Rechecks = Rechecks(),
   is_entry_waiting: Bool = false,  // The entry that's due was added after the latest turn began.
+  new_trials: Size = 0,            // how many have had a verdict, leaving out entries and searches
 }
   claim every finding in @reproductions { finding.is_minimal() }
 
@@ -77,7 +81,11 @@ pub fn Campaign.next(edit self, quota: Size = max_reproductions) -> Assignment f
       succeeds and result.trial == trial
     } else if succeeds and any fault in all_faults { @is_untested(fault) } {
       any fault in result.trial.faults {
-        @is_untested(fault) and @coverage.would_gain(result.trial, fault)
+        @is_untested(fault)
+          and @coverage.would_gain(result.trial, fault)
+          and if not @is_combining() {
+            every other in result.trial.faults { other == fault }
+          }
       }
     }
   }
@@ -98,8 +106,14 @@ fn Campaign.choose_trial(self, quota: Size) -> Trial fails Refusal {
   if @shrinking is some(finding) { return finding.next_candidate() else finding.trial() }
   if @rechecks.due() is some(trial) { return trial }
   if @reproductions.size >= quota { fail Refusal.full }
-  @coverage.choose(seed: @serial, known_failures: @reproductions.map(it => it.trial().faults))
+  known_failures = @reproductions.map(it => it.trial().faults)
+  @coverage.choose(seed: @serial, known_failures, isolate: not @is_combining())
 }
+
+// Combinations show a limit on retries, but a client with one fails nearly all of them, so they
+// can't go on until it's covered. Reproductions from the list count too, or each FOLLOW would add
+// more of the same.
+fn Campaign.is_combining(self) -> Bool { max(@new_trials, @reproductions.size) < combined_trials }
 
 // Starts a run of the client's own choice. An unfinished run is dropped without a verdict.
 pub fn Campaign.replay(edit self, trial: Trial) -> Assignment {
@@ -214,6 +228,11 @@ spec fn Campaign.awaits_verdict(self) -> Bool {
 
 spec fn Campaign.is_in_turn(self) -> Bool { @awaits_verdict() or @shrinking is not none }
 
+// Whether the latest run from NEXT is neither an entry nor part of a search.
+fn Campaign.is_on_new_trial(self) -> Bool {
+  @shrinking is none and (@is_entry_waiting or @rechecks.due() is none)
+}
+
 // Whether the campaign is at the start of the trial that the client was told of, with a new ticket.
 spec fn has_started(before: Campaign, assignment: Assignment, after: Campaign) -> Bool {
   after.serial == before.serial + 1
@@ -227,6 +246,7 @@ spec fn has_same_results(a: Campaign, b: Campaign) -> Bool {
     and identical(a.reproductions, b.reproductions)
     and identical(a.unconfirmed, b.unconfirmed)
     and identical(a.rechecks, b.rechecks)
+    and a.new_trials == b.new_trials
 }
 
 // Whether a reproduction has exactly these faults.
@@ -268,6 +288,7 @@ pub fn Campaign.answer(edit self, serial: Size, action: Action) -> Answer fails 
     coverage.is_credited(old @coverage, run, @coverage)
       and has_searched(old self, run, self)
       and rechecks.is_settled(old @rechecks, outcome_after(old self, run), @rechecks)
+      and @new_trials == old @new_trials + if (old self).is_on_new_trial() { 1 } else { 0 }
   } else {
     has_same_results(self, old self)
   }
@@ -366,6 +387,7 @@ fn Campaign.learn_from(edit self, run: Run) {
     or (@rechecks.due() else run.trial()) == run.trial()
 
   @coverage.record(run)
+  if @is_on_new_trial() { @new_trials += 1 }
   if @shrinking is some(finding) and finding.is_rerun(run.trial()) {
     @end_search(finding, run)
   } else if edit @shrinking is some(finding) {

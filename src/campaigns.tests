@@ -402,3 +402,36 @@ test "a campaign at its quota of reproductions still gives an added trial, and s
   expect campaign.outcomes() == [:failed, :failed] and campaign.reproductions.size == 2
   expect campaign.next(quota: 1) fails :full
 }
+
+// Runs a campaign until no entry or pair is untested, for a client that can't take three faults.
+fn Campaign.cover_with_limit(edit self) {
+  while @shrinking is not none
+      or @rechecks.due() is not none
+      or not all_faults.all(fault => @coverage.has_passed(fault)) {
+    finish(edit self, passes: @next().trial.faults.size < 3)
+  }
+}
+
+test "entries, replays and dropped runs don't use up the trials that show a limit" {
+  set_time_limit(120s)
+  var campaign = rechecking(List.filled_by(combined_trials, at => 819 + at))
+  while campaign.rechecks.due() is not none { _ = campaign.take_turn([]) }
+  for _ in 0..combined_trials {
+    _ = campaign.next()
+    _ = campaign.replay(numbered(819_11_22))
+    finish(edit campaign, passes: true)
+  }
+
+  campaign.cover_with_limit()
+  expect not campaign.reproductions.is_empty()
+}
+
+test "following a campaign again and again doesn't pile up reproductions of one limit" {
+  set_time_limit(120s)
+  var campaign = Campaign()
+  for _ in 0..3 {
+    campaign = Campaign(campaign.list_to_follow())
+    campaign.cover_with_limit()
+    expect 0 < campaign.reproductions.size <= combined_trials
+  }
+}

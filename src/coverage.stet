@@ -124,12 +124,23 @@ pub spec fn Coverage.would_gain(self, trial: Trial, fault: Fault) -> Bool {
 //
 // It avoids every combination of faults in `known_failures`, which would only find the same bug
 // again and hide the others. And it puts no replacement after a fault that has yet to be passed.
-pub fn Coverage.choose(self, seed: Int, known_failures: [List<Fault>] = []) -> Trial {
+//
+// With `isolate`, an untested pair gets a trial to itself.
+pub fn Coverage.choose(
+  self,
+  seed: Int,
+  known_failures: [List<Fault>] = [],
+  isolate: Bool = false,
+) -> Trial {
   proved require every known in known_failures { trials.is_in_order(known) }
 
   claim if any fault in all_faults { @is_untested(fault, known_failures) } {
     any fault in result.faults {
-      @is_untested(fault, known_failures) and @would_gain(result, fault)
+      @is_untested(fault, known_failures)
+        and @would_gain(result, fault)
+        and if isolate {
+          every other in result.faults { other == fault }
+        }
     }
   }
 
@@ -148,11 +159,13 @@ pub fn Coverage.choose(self, seed: Int, known_failures: [List<Fault>] = []) -> T
 
     invariant if has_untested and chosen.size > 0 {
       @is_untested(chosen[0], known_failures)
-        and every other in chosen { not hides(other, chosen[0]) }
+        and (every other in chosen { not hides(other, chosen[0]) })
+        and if isolate { chosen.size == 1 }
     }
 
     prove if has_untested and chosen.is_empty() { not @has_passed(fault) }
     if chosen.size == max_faults { break }
+    if isolate and chosen.first() is some(lead) and not @has_passed(lead) { break }
     if chosen.any(other => @clash(other, fault)) { continue }
     if not known_failures.any(known => completes(known, chosen, fault)) { chosen.push(fault) }
   }
