@@ -6,13 +6,19 @@ import sha256
 pub type Bug =
   | trusts_checks
   | appends_repeats
+  | doubles_first_piece  // It writes piece 0 twice when that's repeated.
+  | doubles_any_piece
   | keeps_cut_piece
   | leaves_cut_bytes  // It asks for the piece again, but doesn't take the part out of its file.
   | keeps_old_version
   | quits_in_middle_line  // It gives up at a cut inside the middle piece's PIECE line.
 
+// What a client can see of the faults. A replacement looks like a cut, until the next FILE line.
+pub type Trouble = closed | damaged | repeated
+
 pub type Client {
   bugs: List<Bug>,
+  starts_over_after: List<Trouble>,
   pub readonly version: Int? = none,
   pub readonly total: Int = 0,
   pub readonly pieces: List<List<u8>> = [],
@@ -20,7 +26,9 @@ pub type Client {
   stray_bytes: List<u8> = [],
 }
 
-pub fn Client.new(bugs: List<Bug> = []) -> Client { Client { bugs } }
+pub fn Client.new(bugs: List<Bug> = [], starts_over_after: List<Trouble> = []) -> Client {
+  Client { bugs, starts_over_after }
+}
 
 pub fn Client.is_done(self) -> Bool { @version is not none and @pieces.size >= @total }
 
@@ -42,13 +50,23 @@ fn number(word: Str) -> Int { word.to_int() else panic("{word} isn't a number") 
 
 // Takes in as much of a reply to GET as arrived.
 pub fn Client.receive(edit self, reply: [u8]) {
-  var at = 0
+  if @read_reply(reply) is some(trouble) and @starts_over_after.has(trouble) {
+    @pieces.clear()
+    @stray_bytes.clear()
+  }
+}
+
+fn Client.read_reply(edit self, reply: [u8]) -> Trouble? {
+  var at = 0, previous_line = "", trouble: Trouble? = none
   while reply[at..].find('\n') is some(size) {
     line = reply[at..at + size].utf8() else panic("a line isn't text")
     at += size + 1
+    is_repeat = line == previous_line
+    previous_line = line
+    if is_repeat { trouble = :repeated }
     match line.words().list() {
       ["FILE", version, file_size, total, check] => {
-        if not @accepts("{version} {file_size} {total}", check) { return }
+        if not @accepts("{version} {file_size} {total}", check) { return :damaged }
         if number(version) != @version and not @bugs.has(:keeps_old_version) {
           @pieces.clear()
           @stray_bytes.clear()
@@ -65,12 +83,18 @@ pub fn Client.receive(edit self, reply: [u8]) {
         is_good = if is_cut { @bugs.has(:keeps_cut_piece) } else { @accepts(bytes, check) }
         is_wanted = number(index) == @pieces.size or @bugs.has(:appends_repeats)
         if is_good and is_wanted { @pieces.push(copy bytes) }
+        if not is_good { trouble = :damaged }
+
+        doubles =
+          @bugs.has(:doubles_any_piece) or (@bugs.has(:doubles_first_piece) and index == "0")
+        if is_repeat and doubles { @pieces[number(index)].extend(bytes) }
       }
-      ["END"] => return
+      ["END"] => return trouble
       else => panic("unexpected line: {line}")
     }
   }
 
   is_in_middle_line = reply[at..].starts_with("P") and 0 < @pieces.size < @total - 1
   if is_in_middle_line and @bugs.has(:quits_in_middle_line) { @has_quit = true }
+  :closed
 }

@@ -896,3 +896,35 @@ test "a search that was saved by the old build doesn't settle a number that's ad
     expect summary(old_shrinking_key)[2..] == ["RECHECK 641 none passed", "END"]
   })
 }
+
+// Runs a new campaign until it's first covered. Returns its report, without the passed pairs.
+fn cover(client: Client) -> List<Text> {
+  key = join()
+  while report_without(key, "passed")[0] != "STATUS covered" {
+    _ = finish(next_ticket(key), client)
+  }
+
+  report_without(key, "passed")
+}
+
+test "a client that doubles piece 0 has failed repeat@first, though it starts over after a cut" {
+  set_time_limit(120s)
+  with_server(() => {
+    client = Client([:doubles_first_piece], starts_over_after: [:closed])
+    expect finish(replay(join(), 417_24), client).starts_with("FAIL wrong_checksum ")
+
+    report = cover(client)
+    expect report.filter(line => line.starts_with("PAIR ")) == ["PAIR repeat@first failed"]
+    expect report.size == 4
+    expect report[2].words().list() is ["REPRODUCTION", _, "repeat@first", _, "wrong_checksum", ..]
+  })
+}
+
+test "so has one that doubles any piece, at each stage, though it starts over after damage too" {
+  set_time_limit(120s)
+  with_server(() => {
+    report = cover(Client([:doubles_any_piece], starts_over_after: [:closed, :damaged]))
+    expect report.filter(line => line.starts_with("PAIR "))
+      == ["PAIR repeat@first failed", "PAIR repeat@middle failed", "PAIR repeat@last failed"]
+  })
+}
