@@ -62,6 +62,13 @@ pub fn Coverage.has_passed(self, fault: Fault) -> Bool {
 pub fn Coverage.record(edit self, run: Run) {
   claim is_credited(old self, run, self)
 
+  // A client that can't pass a fault alone never gets that pair passed, whatever else it passes.
+  claim every fault: Fault {
+    if @has_passed(fault) and not (old self).has_passed(fault) {
+      run.has_passed() and run.download.trial.faults == [fault]
+    }
+  }
+
   if not run.has_passed() { return }
   sent = run.faults_sent()
   for at, fault in sent {

@@ -176,6 +176,17 @@ test "a client that fails on just one form has failed its pair when it's first c
     == ["PAIR {weakness.fault.label()} failed"]
 }
 
+// Starting over after a later fault drops the harm. Doing so after an earlier one can leave the
+// client with no pieces to spoil. This client's weakness is hidden by any other fault at all.
+test "so has one that fails on that form only when it comes alone" {
+  set_time_limit(5m)
+  weakness = each(all_faults.flat_map(fault => sightings_of(fault)))
+  var partner = Partner {}
+  partner.cover(100, trial => trial.faults.size > 1 or sightings_in(trial) != [weakness])
+  expect partner.lines("PAIR ").filter(line => not line.ends_with(" passed"))
+    == ["PAIR {weakness.fault.label()} failed"]
+}
+
 test "every reproduction is listed, and only a fault that fails alone is a failed pair" {
   var partner = Partner {}
   for _ in 0..100 {
