@@ -10,13 +10,14 @@
 3. The same trial number always gives me the same file and the same faults.
 4. A sequence is reported as a reproduction only if my client really failed on it. A new reproduction is a trial that my client failed twice.
 5. Every search ends, and my client has passed with any one fault of the reproduction left out.
-6. While a pair of fault and stage is untested, each new trial tests a form that an untested pair still lacks. A pair is `passed` only if my client passed every form of it, and `failed` only if my client failed on it alone. A trial tests a fault only if no replacement comes after it.
+6. While a pair of fault and stage is untested, each new trial tests a form that an untested pair still lacks. A pair is `passed` only if my client passed every form of it alone, and `failed` only if my client failed on it alone. A trial tests a fault only if no replacement comes after it.
 7. A verdict that I was given never changes, even if the server crashes, and nobody without my key can see or disturb my results.
 8. The list of a campaign that follows another has every reproduction of the old campaign, and every entry that wasn't `passed` there. No campaign is `covered` until it has given my client a verdict on each entry, including those that I added.
 9. An entry is `passed` only if my client passed that very trial in this campaign. A failure in an older campaign never counts toward a reproduction in this one.
 10. Following a campaign changes none of its results, and neither key opens the other's campaign.
 11. A number that `RECHECK` accepted stays in my list, just once, even if the server crashes.
 12. Adding a number changes no pair, reproduction or earlier entry, and no other campaign.
+13. Starting over never fails my client, and never gets a pair `passed` whose fault, alone, always spoils its file.
 
 ## Other rules
 PROTOCOL.md has the rules for requests, verdicts, rechecks, reports and quotas. Besides those:
@@ -31,8 +32,9 @@ PROTOCOL.md has the rules for requests, verdicts, rechecks, reports and quotas. 
 - A search whose faults already have a reproduction still ends with a second run, but failing that adds no line to the report.
 - A reproduction that was saved after just one failure stays in the report.
 - A failed trial covers none of its pairs, since one bug may have hidden another.
-- A replacement comes after another fault in a new trial only once the client has passed every form of that fault.
+- A replacement comes after another fault in a new trial only once the client has passed a trial that tested that fault.
 - In a campaign that was saved before pairs had forms, the earlier passes of `cut` and `replace` count for no form.
+- A form that was saved as passed among other faults stays passed.
 - Two campaigns that start with the same list, and whose clients behave alike and add the same numbers at the same points, are given the same trials.
 - A passed `REPLAY` doesn't take a reproduction off the report.
 - A `blocked` campaign still takes numbers and gives its untested entries, and can be followed.

@@ -14,7 +14,7 @@ A request is one line of words, of at most 256 bytes, that ends with LF or CR LF
 
 A ticket stands for one run of one trial, and works until the campaign's next run starts. It contains the key, so keep it private too.
 
-`NEXT` picks the pairs of fault and stage that the client has passed least often. While a pair is untested, each new trial tests a form (see below) that an untested pair still lacks. The first twelve new trials combine up to six faults, which shows up a limit on retries. After those, or once there are twelve reproductions, each new trial has just one fault until no pair is untested. So a client with such a limit still gets to the end.
+`NEXT` picks the pairs of fault and stage that the client has passed least often. While a pair is untested, each new trial has a form (see below) that an untested pair still lacks, with no `replace` after it. The first ten new trials combine up to six faults, to bring out bugs such as a limit on retries. After those, or once there are ten reproductions, each new trial has just one fault until no pair is untested. So a client with such a limit still gets to the end, and a correct one takes 38 new trials at most.
 
 After a failure, `NEXT` gives smaller trials on the same file, until the client has passed with each one of the remaining faults left out. It then gives the smallest trial that the client failed once more, with a new ticket, and that verdict ends the search:
 - If the client fails again, for any reason, the trial is a *reproduction*, and later trials avoid that combination of faults. So start a new campaign for each new build of the client, by `FOLLOW`.
@@ -126,7 +126,7 @@ The status is the first of these that applies:
 | `exploring` | Some pairs are untested. |
 | `covered` | No pair is untested. Further trials bring new files and new combinations. |
 
-A pair's result is `failed` if that fault alone is a reproduction, `passed` if the client has passed each of its forms, in a trial from `NEXT` with no `replace` after it, and otherwise `untested`. A later `replace` makes the client drop its pieces, so the checksum can't show what the fault did to them.
+A pair's result is `failed` if that fault alone is a reproduction, `passed` if the client has passed each of its forms, in a trial from `NEXT` with no other fault, and otherwise `untested`. A client may drop its pieces after any other fault, and then the checksum can't show what this one does to them.
 
 In a reproduction, `number` is the trial to give to `REPLAY`, `faults` lists its faults with commas between them (or is `none`), and `original` is the trial that it was shrunk from. The reason is that of the client's second failure. An UNCONFIRMED line has the same fields, for the failure that didn't repeat.
 

@@ -11,7 +11,7 @@ const max_unconfirmed = 20
 const max_rechecks = 200
 
 // How many new trials combine faults before the untested pairs are each given alone.
-const combined_trials = 12
+const combined_trials = 10
 
 // Why a request isn't carried out. None of these counts against the client.
 pub type Refusal = unknown_key | unknown_trial | expired_ticket | full | too_many
@@ -82,7 +82,7 @@ pub fn Campaign.next(edit self, quota: Size = max_reproductions) -> Assignment f
     } else if succeeds and any fault in all_faults { @is_untested(fault) } {
       any fault in result.trial.faults {
         @is_untested(fault)
-          and @coverage.would_gain(result.trial, fault)
+          and @coverage.tests_lacking_form(result.trial, fault)
           and if not @is_combining() {
             every other in result.trial.faults { other == fault }
           }

@@ -14,7 +14,7 @@ test "the next trial stays the same until it has a verdict" {
   finish(edit campaign, passes: true)
   second = campaign.next()
   expect second.serial == 2 and second.trial != first.trial
-  expect not second.trial.faults.any(fault => campaign.coverage.has_passed(fault))
+  expect second.trial.faults.all(fault => campaign.coverage.passes(fault) == 0)
 }
 
 test "a verdict that's asked for again is counted once" {
@@ -48,7 +48,7 @@ fn Campaign.reproduced_faults(self) -> List<Text> {
 test "bugs that hide one another are all found, and the other pairs are all passed" {
   bugs = [819_22, 819_32, 819_52, 819_41].map(number => numbered(number).faults)
   var campaign = Campaign()
-  for _ in 0..40 { _ = campaign.take_turn(bugs) }
+  for _ in 0..60 { _ = campaign.take_turn(bugs) }
 
   expect campaign.reproduced_faults()
     == ["cut@resume", "damage@first", "damage@last", "damage@middle"]
@@ -99,7 +99,7 @@ test "later trials find a bug that needs two faults together" {
 
 test "once every pair is covered, trials still bring new files and new combinations" {
   var campaign = Campaign()
-  for _ in 0..12 { _ = campaign.take_turn([]) }
+  for _ in 0..38 { _ = campaign.take_turn([]) }
 
   later = List.filled_by(40, _ => {
     _ = campaign.replay(numbered(819))  // This drops the open run, to save downloading it.
@@ -177,7 +177,8 @@ test "each new trial tests an untested form while there is one, and each finding
     tested = judged_sightings(trial)
     expect was_shrinking or untested.is_empty() or tested.any(it => untested.has(it))
 
-    if passes { untested.retain(it => not tested.has(it)) } else { failed.push(trial) }
+    if not passes { failed.push(trial) }
+    if passes and trial.faults.size == 1 { untested.retain(it => not tested.has(it)) }
     for finding in campaign.reproductions {
       expect failed.has(finding.trial()) and bugs.has(finding.trial().faults)
       untested.retain(it => not finding.trial().faults.has(it.fault))

@@ -19,6 +19,7 @@ pub type Trouble = closed | damaged | repeated
 pub type Client {
   bugs: List<Bug>,
   starts_over_after: List<Trouble>,
+  pub readonly resumes: Bool,  // If not, it asks for the file from its start every time.
   pub readonly version: Int? = none,
   pub readonly total: Int = 0,
   pub readonly pieces: List<List<u8>> = [],
@@ -26,8 +27,12 @@ pub type Client {
   stray_bytes: List<u8> = [],
 }
 
-pub fn Client.new(bugs: List<Bug> = [], starts_over_after: List<Trouble> = []) -> Client {
-  Client { bugs, starts_over_after }
+pub fn Client.new(
+  bugs: List<Bug> = [],
+  starts_over_after: List<Trouble> = [],
+  resumes: Bool = true,
+) -> Client {
+  Client { bugs, starts_over_after, resumes }
 }
 
 pub fn Client.is_done(self) -> Bool { @version is not none and @pieces.size >= @total }

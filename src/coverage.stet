@@ -71,19 +71,16 @@ pub fn Coverage.record(edit self, run: Run) {
 
   if not run.has_passed() { return }
   sent = run.faults_sent()
-  for at, fault in sent {
-    invariant every it: Fault {
-      every form: Form {
-        @has_passed_form(it, form)
-          == ((old self).has_passed_form(it, form)
-            or (sent[..at].has(it) and tested_form(run.download.trial, it) == form))
-      }
+  for fault in sent {
+    if not sent.any(other => hides(other, fault)) {
+      @passes_by_code[fault.code()] = @passes(fault) + 1
     }
-
-    if sent.any(other => hides(other, fault)) { continue }
-    @passes_by_code[fault.code()] = @passes(fault) + 1
-    if forms.form_in(run.download.trial, fault) is some(form) { @passed_forms.add((fault, form)) }
   }
+
+  // A client may start over after any other fault. That drops the harm that this one did, or leaves
+  // it no pieces to spoil, and the requests needn't show it. So only a pass of it alone counts.
+  [fault] = sent else return
+  if forms.form_in(run.download.trial, fault) is some(form) { @passed_forms.add((fault, form)) }
 }
 
 // A replacement has the client drop all that it had, and with it any harm that came before.
@@ -91,7 +88,7 @@ fn hides(later: Fault, earlier: Fault) -> Bool {
   later.kind is :replace and later.code() > earlier.code()
 }
 
-// Whether the final checksum would show what this fault did to the client's file.
+// Whether the final checksum could show what this fault did to the client's file.
 spec fn puts_to_test(trial: Trial, fault: Fault) -> Bool {
   trial.faults.has(fault)
     and every other in trial.faults { not (other.kind is :replace and other.code() > fault.code()) }
@@ -102,13 +99,15 @@ spec fn tested_form(trial: Trial, fault: Fault) -> Form? {
   if puts_to_test(trial, fault) { forms.form_in(trial, fault) } else { none }
 }
 
-// A form has been passed just when it had been before, or this run passed a test of it.
+// A form has been passed just when it had been before, or this run passed it with no other fault.
 pub spec fn is_credited(before: Coverage, run: Run, after: Coverage) -> Bool {
   every fault: Fault {
     every form: Form {
       after.has_passed_form(fault, form)
         == (before.has_passed_form(fault, form)
-          or (run.has_passed() and tested_form(run.download.trial, fault) == form))
+          or (run.has_passed()
+            and run.download.trial.faults == [fault]
+            and forms.form_in(run.download.trial, fault) == form))
     }
   }
 }
@@ -118,8 +117,8 @@ pub spec fn Coverage.is_untested(self, fault: Fault, known_failures: [List<Fault
   not @has_passed(fault) and not known_failures.has([fault])
 }
 
-// Whether the trial tests this fault in a form that the client has yet to pass.
-pub spec fn Coverage.would_gain(self, trial: Trial, fault: Fault) -> Bool {
+// Whether the trial tests this fault in a form that the client has yet to pass alone.
+pub spec fn Coverage.tests_lacking_form(self, trial: Trial, fault: Fault) -> Bool {
   tested_form(trial, fault) is some(form)
     and forms.forms_of(fault).has(form)
     and not @has_passed_form(fault, form)
@@ -130,7 +129,8 @@ pub spec fn Coverage.would_gain(self, trial: Trial, fault: Fault) -> Bool {
 // file is one that gives an untested pair a form that it lacks.
 //
 // It avoids every combination of faults in `known_failures`, which would only find the same bug
-// again and hide the others. And it puts no replacement after a fault that has yet to be passed.
+// again and hide the others. And it puts no replacement after that pair, or after a fault that no
+// passed run has tested.
 //
 // With `isolate`, an untested pair gets a trial to itself.
 pub fn Coverage.choose(
@@ -144,7 +144,7 @@ pub fn Coverage.choose(
   claim if any fault in all_faults { @is_untested(fault, known_failures) } {
     any fault in result.faults {
       @is_untested(fault, known_failures)
-        and @would_gain(result, fault)
+        and @tests_lacking_form(result, fault)
         and if isolate {
           every other in result.faults { other == fault }
         }
@@ -154,7 +154,7 @@ pub fn Coverage.choose(
   var rng = random.new(seed), ranked = all_faults, chosen = List<Fault>()
   file = rng.between(100, 999)
   rng.shuffle(edit ranked)
-  ranked.sort_by(fault => if @has_passed(fault) { @passes(fault) } else { -1 })
+  ranked.sort_by(fault => (@has_passed(fault), @passes(fault)))
 
   // The first pair to be chosen is an untested one, if there is any.
   spec has_untested = any fault in ranked { @is_untested(fault, known_failures) }
@@ -172,7 +172,11 @@ pub fn Coverage.choose(
 
     prove if has_untested and chosen.is_empty() { not @has_passed(fault) }
     if chosen.size == max_faults { break }
-    if isolate and chosen.first() is some(lead) and not @has_passed(lead) { break }
+    if chosen.first() is some(lead) and not @has_passed(lead) {
+      if isolate { break }
+      if hides(fault, lead) { continue }
+    }
+
     if chosen.any(other => @clash(other, fault)) { continue }
     if not known_failures.any(known => completes(known, chosen, fault)) { chosen.push(fault) }
   }
@@ -191,7 +195,7 @@ pub fn Coverage.choose(
 
   trial = moved_to_show(drawn, lead, lacking)
   prove if has_untested { puts_to_test(trial, lead) }
-  prove if has_untested { @would_gain(trial, lead) }
+  prove if has_untested { @tests_lacking_form(trial, lead) }
   trial
 }
 
@@ -209,9 +213,9 @@ fn moved_to_show(trial: Trial, fault: Fault, wanted: [Form]) -> Trial {
   panic("every form is on some file")
 }
 
-// Whether one of the two has yet to be passed, and the other would hide it.
+// Whether no passed run has tested one of the two, and the other would hide it.
 fn Coverage.clash(self, a: Fault, b: Fault) -> Bool {
-  (hides(a, b) and not @has_passed(b)) or (hides(b, a) and not @has_passed(a))
+  (hides(a, b) and @passes(b) == 0) or (hides(b, a) and @passes(a) == 0)
 }
 
 // Whether `fault` is the one part of `combination` that isn't chosen yet.

@@ -3,9 +3,15 @@ import ./witnesses { judged_sightings, sightings_of }
 
 fn Coverage.untested(self) -> List<Fault> { all_faults.filter(fault => not @has_passed(fault)) }
 
-test "twelve passed trials cover all twenty pairs" {
+test "28 passed trials of one fault each cover all twenty pairs, and combinations cover none" {
   var coverage = Coverage()
   for seed in 0..12 { coverage.record(judged(coverage.choose(seed), passes: true)) }
+  expect coverage.untested() == all_faults and all_faults.all(fault => coverage.passes(fault) > 0)
+
+  for seed in 0..28 {
+    coverage.record(judged(coverage.choose(seed, isolate: true), passes: true))
+  }
+
   expect all_faults.size == 20 and coverage.untested() == []
 }
 
@@ -19,21 +25,22 @@ test "a run that failed or hasn't ended covers nothing" {
 // Unlike file 819, it changes its size when it's replaced.
 const small_even_file = 282
 
-test "a trial tests as many untested pairs as fit" (passed: List<List<Fault>>, seed: Int) {
+test "a trial tests as many new faults as fit" (passed: List<List<Fault>>, seed: Int) {
   var coverage = Coverage()
   earlier = passed.flat_map(faults => [trial_of(819, faults), trial_of(small_even_file, faults)])
   for it in earlier { coverage.record(judged(it, passes: true)) }
 
-  untested = coverage.untested()
-  tested = earlier.flat_map(it => judged_sightings(it))
-  expect untested == all_faults.filter(fault => not sightings_of(fault).all(it => tested.has(it)))
+  alone = earlier.filter(it => it.faults.size == 1).flat_map(it => judged_sightings(it))
+  expect coverage.untested()
+    == all_faults.filter(fault => not sightings_of(fault).all(it => alone.has(it)))
 
+  untried = all_faults.filter(fault => not earlier.any(it => judged_faults(it).has(fault)))
   trial = coverage.choose(seed)
-  included = trial.faults.filter(fault => untested.has(fault))
+  included = trial.faults.filter(fault => untried.has(fault))
   expect included.all(fault => judged_faults(trial).has(fault))
 
   // With one more, the trial would be too long, or a replacement would hide one of them.
-  for left_out in untested.filter(fault => not included.has(fault)) {
+  for left_out in untried.filter(fault => not included.has(fault)) {
     wanted = included + [left_out]
     expect not wanted.all(fault => judged_faults(trial_of(819, wanted)).has(fault))
   }

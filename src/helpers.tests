@@ -37,6 +37,7 @@ pub fn bytes_of(reply: Reply) -> List<u8> {
 
 pub fn next_action(client: Client) -> Action {
   if client.is_done() { return :done(client.checksum()) }
+  if not client.resumes { return :get(none) }
   :get(client.version.map(version => Held { version, pieces: client.pieces.size }))
 }
 

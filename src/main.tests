@@ -5,7 +5,7 @@ import server/scenarios {
   checkpoint, close, count_writes_containing, day, move_clock, power_loss, send_sigterm,
   set_disk_fault, start, wait, write_bytes, write_bytes_until,
 }
-import ./clients { Client }
+import ./clients { Client, Trouble }
 
 with scenarios
 
@@ -35,7 +35,7 @@ fn take_step(edit client: Client, ticket: Str, connection: Str = "client") -> Te
     "GIVEUP {ticket}"
   } else if client.is_done() {
     "DONE {ticket} {codec.hex(client.checksum())}"
-  } else if client.version is some(version) {
+  } else if client.resumes and client.version is some(version) {
     "GET {ticket} {version} {client.pieces.size}"
   } else {
     "GET {ticket}"
@@ -308,12 +308,14 @@ fn report_without(key: Str, result: Str) -> List<Text> {
 
 fn next_ticket(key: Str) -> Text { ticket_in(ask("joiner", "NEXT {key}")) }
 
-test "a careful client covers every pair in twelve trials, and no other campaign is touched" {
+test "a careful client covers every pair in 38 trials, and no other campaign is touched" {
+  set_time_limit(120s)
   with_server(() => {
+    client = each(Client(), Client(starts_over_after: Trouble.all), Client(resumes: false))
     (key, other_key) = (join(), join())
-    for _ in 0..12 {
+    for _ in 0..38 {
       expect report_without(key, "passed")[0] == "STATUS exploring"
-      expect finish(next_ticket(key), Client()) == "PASS"
+      expect finish(next_ticket(key), client) == "PASS"
     }
 
     expect report_without(key, "passed") == ["STATUS covered", "END"]
@@ -377,7 +379,7 @@ test "a failure is reported once it has been shrunk, even across power failures"
     expect report_without(key, "untested").filter(line => not line.ends_with("passed")) == [
       "STATUS exploring",
       "PAIR replace@resume failed",
-      "REPRODUCTION 72143 replace@resume 721111222435152 {reason}",
+      "REPRODUCTION 72143 replace@resume 721111231344351 {reason}",
       "END",
     ]
     expect finish(replay(key, 72143), Client([:keeps_old_version])) == "FAIL {reason}"
@@ -545,9 +547,11 @@ const old_covered_key = "8e825481c886cb52a39b0eb10d5350b6"
 // A campaign whose client has just given up on its first trial.
 const old_shrinking_key = "e48eda3e3043372da7b64d048a63e4d3"
 
-fn with_old_data(scene: fn()) {
+fn with_old_data(scene: fn()) { with_data(old_data, scene) }
+
+fn with_data(files: [(Str, [u8])], scene: fn()) {
   scenarios.run(main, autostart: false, settings: ["--listen", "127.0.0.1:8090"], () => {
-    for (name, contents) in old_data { scenarios.write_file("data/{name}", contents) }
+    for (name, contents) in files { scenarios.write_file("data/{name}", contents) }
     start([])
     scene()
   })
@@ -787,7 +791,7 @@ test "a covered campaign is rechecking until the numbers that were added are set
   set_time_limit(120s)
   with_server(() => {
     key = join()
-    for _ in 0..12 { expect finish(next_ticket(key), Client()) == "PASS" }
+    for _ in 0..38 { expect finish(next_ticket(key), Client()) == "PASS" }
     expect report_without(key, "passed") == ["STATUS covered", "END"]
 
     added = [recheck(key, 64121), recheck(key, 417)]
@@ -926,5 +930,18 @@ test "so has one that doubles any piece, at each stage, though it starts over af
     report = cover(Client([:doubles_any_piece], starts_over_after: [:closed, :damaged]))
     expect report.filter(line => line.starts_with("PAIR "))
       == ["PAIR repeat@first failed", "PAIR repeat@middle failed", "PAIR repeat@last failed"]
+  })
+}
+
+// A data folder that was written by the build that saved/0005 describes.
+const later_data = embed "later_data/"
+
+// A campaign that was covered by twelve trials of six faults each.
+const later_covered_key = "2f27dd968f15f5c87c51d71f4ac5f39b"
+
+test "pairs that were saved as passed among other faults stay passed, until they're followed" {
+  with_data(later_data, () => {
+    expect report_without(later_covered_key, "passed") == ["STATUS covered", "END"]
+    expect report_without(follow(later_covered_key), "untested") == ["STATUS exploring", "END"]
   })
 }

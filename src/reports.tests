@@ -55,7 +55,7 @@ fn Partner.take_turn(edit self, passes: fn(Trial) -> Bool, added: Trial? = none)
 
   if has_passed {
     @passed.push(trial)
-    @passed_forms.append(tested)
+    if trial.faults.size == 1 { @passed_forms.append(tested) }
   } else {
     @failed.push(trial)
   }
@@ -160,9 +160,9 @@ fn has_faults_of(trial: Trial, number: Int) -> Bool {
   numbered(number).faults.all(fault => trial.faults.has(fault))
 }
 
-test "a correct client is covered within 28 trials, which show it all 28 forms" {
+test "a correct client is covered within 40 trials, which show it all 28 forms" {
   var partner = Partner {}
-  partner.cover(28, _ => true)
+  partner.cover(40, _ => true)
   expect partner.lines("PAIR ").count(line => line.ends_with(" passed")) == 20
   expect Set.of(partner.passed_forms).size == 28
 }
@@ -204,7 +204,7 @@ test "every reproduction is listed, and only a fault that fails alone is a faile
 
 test "a pair that has been passed is failed once it has a reproduction of its own" {
   var partner = Partner {}
-  partner.cover(28, _ => true)
+  partner.cover(40, _ => true)
   expect partner.lines("PAIR cut@last") == ["PAIR cut@last passed"]
 
   for _ in 0..12 { partner.take_turn(trial => not has_faults_of(trial, 819_51)) }
@@ -258,7 +258,7 @@ test "and that of a campaign whose client adds trials between its runs and durin
 
 test "a campaign that has passed every pair isn't covered while an entry is untested" {
   var earlier = Partner {}
-  earlier.cover(28, _ => true)
+  earlier.cover(40, _ => true)
 
   var partner = partner_rechecking(earlier.passed + [numbered(819)])
   for _ in earlier.passed { partner.take_turn(_ => true) }

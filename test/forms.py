@@ -92,7 +92,7 @@ def cover(weakness, max_trials):
 
 
 def check_correct_client():
-    report, met = cover(None, 28)
+    report, met = cover(None, 40)
     assert [line[2] for line in report[1:-1]] == ["passed"] * 20, report
     assert met == FORMS and len(met) == 28, met ^ FORMS
 

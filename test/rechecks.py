@@ -97,16 +97,19 @@ def check_partly_mended(old_key):
 def check_unmended():
     """A bug that a campaign from JOIN would miss before it's covered."""
     old_key, bug = client.join(ADDRESS), {"41", "42", "43"}
-    for _ in range(61):
+    for _ in range(300):
         take_turn(old_key, bug)
-    assert column(report(old_key), "REPRODUCTION", 1) == ["556414243"]
+        if found := column(report(old_key), "REPRODUCTION", 1):
+            break
+    [number] = found
+    assert number[3:] == "414243", number
 
     key = client.follow(ADDRESS, old_key)
-    assert take_turn(key, bug) == "556414243"
+    assert take_turn(key, bug) == number
     while (lines := report(key))[0] != "STATUS covered":
         take_turn(key, bug)
-    assert column(lines, "REPRODUCTION", 1) == ["556414243"], lines
-    assert "RECHECK 556414243 cut@resume,damage@resume,replace@resume failed" in lines, lines
+    assert column(lines, "REPRODUCTION", 1) == [number], lines
+    assert f"RECHECK {number} cut@resume,damage@resume,replace@resume failed" in lines, lines
 
 
 def add(key, number):
