@@ -945,3 +945,63 @@ test "pairs that were saved as passed among other faults stay passed, until they
     expect report_without(follow(later_covered_key), "untested") == ["STATUS exploring", "END"]
   })
 }
+
+const resume_faults = "cut@resume,damage@resume,replace@resume"
+
+// Runs trials until the search ends, for a client that gives up on 556414243 and on no other.
+fn expect_real_failure_is_found(key: Str) {
+  while summary(key)[0] == "STATUS shrinking" {
+    line = ask("joiner", "NEXT {key}")
+    if line.starts_with("TRIAL 556414243 ") {
+      give_up(key)
+    } else {
+      expect finish(ticket_in(line), Client()) == "PASS"
+    }
+
+    restart()
+  }
+
+  expect summary(key) == [
+    "STATUS exploring",
+    "REPRODUCTION 556414243 {resume_faults} 556414243 gave_up the client gave up",
+    "UNCONFIRMED 556 none 556414243 gave_up the client gave up",
+    "RECHECK 556414243 {resume_faults} failed",
+    "END",
+  ]
+}
+
+test "a stray failure during a search doesn't hide the real one that started it" {
+  with_server(() => {
+    key = join()
+    _ = recheck(key, 556414243)
+    give_up(key, times: 2)
+    expect_real_failure_is_found(key)
+  })
+}
+
+// A campaign whose client has given up on the entry 556414243, and then on 556.
+const later_shrinking_key = "d561f4559f2ddf59729f1ee6a00e9d2d"
+
+test "nor does one in a search that was saved by an earlier build" {
+  with_data(later_data, () => expect_real_failure_is_found(later_shrinking_key))
+}
+
+test "after two strays, an entry is unconfirmed only once the client has passed it" {
+  with_server(() => {
+    key = join()
+    _ = recheck(key, 556414243)
+    give_up(key, times: 2)
+    for number in [556, 556414243] {
+      expect summary(key)[0] == "STATUS shrinking"
+      line = ask("joiner", "NEXT {key}")
+      expect line.starts_with("TRIAL {number} ") and finish(ticket_in(line), Client()) == "PASS"
+    }
+
+    expect summary(key) == [
+      "STATUS exploring",
+      "UNCONFIRMED 556 none 556414243 gave_up the client gave up",
+      "RECHECK 556414243 {resume_faults} unconfirmed",
+      "END",
+    ]
+  })
+}
