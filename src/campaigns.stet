@@ -293,6 +293,17 @@ pub fn Campaign.answer(edit self, serial: Size, action: Action) -> Answer fails 
     has_same_results(self, old self)
   }
 
+  // No failure is written off because of another trial. A search ends with a reproduction, or with
+  // a pass of the very trial that started it.
+  claim if old @shrinking is some(finding) and @shrinking is none {
+    @run is some(run)
+      and if run.has_passed() {
+        run.trial() == finding.found_in
+      } else {
+        @reproduces(run.trial().faults)
+      }
+  }
+
   // A finding is only ever made of the run that the client has just been told it failed.
   claim every finding in @reproductions {
     is_known(old self, finding.run) or identical(@run, finding.run)
