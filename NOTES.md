@@ -9,7 +9,7 @@
 2. My client never passes with the wrong file.
 3. The same trial number always gives me the same file and the same faults.
 4. A sequence is reported as a reproduction only if my client really failed on it. A new reproduction is a trial that my client failed twice.
-5. Every search ends, and my client has passed with any one fault of the reproduction left out.
+5. Every search ends, and ends unconfirmed only if my client has passed the trial that started it. My client has passed with any one fault of the reproduction left out.
 6. While a pair of fault and stage is untested, each new trial tests a form that an untested pair still lacks. A pair is `passed` only if my client passed every form of it alone, and `failed` only if my client failed on it alone. A trial tests a fault only if no replacement comes after it.
 7. A verdict that I was given never changes, even if the server crashes, and nobody without my key can see or disturb my results.
 8. The list of a campaign that follows another has every reproduction of the old campaign, and every entry that wasn't `passed` there. No campaign is `covered` until it has given my client a verdict on each entry, including those that I added.
@@ -30,6 +30,7 @@ PROTOCOL.md has the rules for requests, verdicts, rechecks, reports and quotas. 
 - Rechecks and the trials of a search, including its last, aren't new trials in the sense of rule 6, so they needn't have an untested pair.
 - Entries, searches, replays and dropped runs don't count among the first new trials, which combine faults. A campaign that was saved before those were counted starts counting from none.
 - A search whose faults already have a reproduction still ends with a second run, but failing that adds no line to the report.
+- A search gets an UNCONFIRMED line for each smallest failure that's then passed. Passing the first trial straight after one of those adds no second line.
 - A reproduction that was saved after just one failure stays in the report.
 - A failed trial covers none of its pairs, since one bug may have hidden another.
 - A replacement comes after another fault in a new trial only once the client has passed a trial that tested that fault.

@@ -16,15 +16,17 @@ A ticket stands for one run of one trial, and works until the campaign's next ru
 
 `NEXT` picks the pairs of fault and stage that the client has passed least often. While a pair is untested, each new trial has a form (see below) that an untested pair still lacks, with no `replace` after it. The first ten new trials combine up to six faults, to bring out bugs such as a limit on retries. After those, or once there are ten reproductions, each new trial has just one fault until no pair is untested. So a client with such a limit still gets to the end, and a correct one takes 38 new trials at most.
 
-After a failure, `NEXT` gives smaller trials on the same file, until the client has passed with each one of the remaining faults left out. It then gives the smallest trial that the client failed once more, with a new ticket, and that verdict ends the search:
-- If the client fails again, for any reason, the trial is a *reproduction*, and later trials avoid that combination of faults. So start a new campaign for each new build of the client, by `FOLLOW`.
+After a failure, `NEXT` gives smaller trials on the same file, until the client has passed with each one of the remaining faults left out. It then gives the smallest trial that the client failed once more, with a new ticket:
+- If the client fails again, for any reason, the search ends. The trial is a *reproduction*, and later trials avoid that combination of faults. So start a new campaign for each new build of the client, by `FOLLOW`.
 - If the client passes, that's a pass like any other, and the earlier failure is *unconfirmed*. It doesn't fail a pair, block the campaign or count toward `full`, and later trials don't avoid it.
+
+A pass ends a search only if it's of the trial that started it. So after a smaller trial turns out unconfirmed, that first trial is given again. If the client fails it, the search goes on from there, without the trials that were passed.
 
 ## Rechecking
 
 `FOLLOW` starts a campaign as `JOIN` does, with nothing passed or failed, but with a *list* of trials to recheck. The list has, in this order:
 1. The old campaign's reproductions, in its report's order.
-2. The smallest failed trial of its search, if one is under way.
+2. The smallest failed trial of its search, if one is under way. If that has just turned out unconfirmed, it's the trial that started the search.
 3. Its own list, in order, whatever the results, so that a bug which comes back is caught.
 
 A number is listed once, at its first place, and UNCONFIRMED lines add nothing. A list holds 200 at most. To make it fit, entries that were `passed` in the old list are dropped, last first, unless they also came from 1 or 2. If that isn't enough, the answer is `ERR full`, and no campaign starts.
@@ -40,7 +42,7 @@ Unless a run from `NEXT` is open or a search is under way, `NEXT` gives the firs
 | `untested` | The entry hasn't had its turn, or the search that it started hasn't ended. |
 | `passed` | The client passed it. That counts toward the pairs like any pass from `NEXT`. |
 | `failed` | The client failed it, and failed the last run of the search that followed, even if that added no REPRODUCTION line. |
-| `unconfirmed` | The client failed it, but passed the last run of that search. |
+| `unconfirmed` | The client failed it, but passed it when that search gave it again. |
 
 Only an entry's own turn settles it, and its result then never changes. A `REPLAY` doesn't settle it, nor does the same number in another entry's search, or in a run or a search that was under way when it was added. A recheck that's dropped by `REPLAY` is given again.
 
@@ -120,7 +122,7 @@ The status is the first of these that applies:
 
 | Status | Meaning |
 |-|-|
-| `shrinking` | The client has failed, and the next trials look for a reproduction. This lasts until the smallest failed trial has had its second verdict. |
+| `shrinking` | The client has failed, and the next trials look for a reproduction. This lasts until it has failed the smallest failed trial again, or passed the trial that started the search. |
 | `blocked` | A trial with no faults is a reproduction. Mend that first. |
 | `rechecking` | Some entries of the list are untested. |
 | `exploring` | Some pairs are untested. |

@@ -71,7 +71,9 @@ pub fn Campaign.next(edit self, quota: Size = max_reproductions) -> Assignment f
   }
 
   claim if not (old self).awaits_verdict() and @shrinking is some(finding) {
-    succeeds and (finding.is_candidate(result.trial) or finding.is_rerun(result.trial))
+    succeeds
+      and (finding.is_candidate(result.trial)
+        or (finding.next_candidate() is none and result.trial == finding.suspect()))
   }
 
   // Unless a failure is being shrunk, the rechecks come first. After those, a new trial tests a
@@ -103,7 +105,7 @@ pub fn Campaign.next(edit self, quota: Size = max_reproductions) -> Assignment f
 }
 
 fn Campaign.choose_trial(self, quota: Size) -> Trial fails Refusal {
-  if @shrinking is some(finding) { return finding.next_candidate() else finding.trial() }
+  if @shrinking is some(finding) { return finding.next_candidate() else finding.suspect() }
   if @rechecks.due() is some(trial) { return trial }
   if @reproductions.size >= quota { fail Refusal.full }
   known_failures = @reproductions.map(it => it.trial().faults)
@@ -179,7 +181,7 @@ pub fn Campaign.list_to_follow(self) -> List<Trial> fails Refusal {
     result.size <= 200
       and result.all_distinct(trial => trial)
       and (every finding in @reproductions { result.has(finding.trial()) })
-      and (if @shrinking is some(finding) { result.has(finding.trial()) })
+      and (if @shrinking is some(finding) { result.has(finding.suspect()) })
       and every entry in @rechecks.entries {
         result.has(entry.trial) or (entry.outcome is :passed and result.size == 200)
       }
@@ -201,7 +203,7 @@ pub fn Campaign.list_to_follow(self) -> List<Trial> fails Refusal {
 // Whether the next list can't do without this trial.
 spec fn Campaign.must_hand_on(self, trial: Trial) -> Bool {
   (any finding in @reproductions { finding.trial() == trial })
-    or @shrinking?.trial() == trial
+    or @shrinking?.suspect() == trial
     or @rechecks.is_outstanding(trial)
 }
 
@@ -217,7 +219,7 @@ pub spec fn Campaign.has_too_much_to_hand_on(self) -> Bool {
 // The reproductions, and then the smallest failure of any search that's under way.
 fn Campaign.failures(self) -> List<Trial> {
   var failures = @reproductions.map(finding => finding.trial())
-  if @shrinking is some(finding) { failures.push(finding.trial()) }
+  if @shrinking is some(finding) { failures.push(finding.suspect()) }
   failures
 }
 
@@ -322,16 +324,18 @@ pub fn Campaign.answer(edit self, serial: Size, action: Action) -> Answer fails 
       and (old @shrinking)?.trial() == added.trial()
   }
 
-  // An entry's result never changes, and it takes a verdict on that very trial to get one: a pass
-  // just now, or the failure that began the search which has just ended.
+  // An entry's result never changes, and it takes a verdict on that very trial to get one. It's
+  // passed or unconfirmed only by a pass just now, and unconfirmed or failed only if its failure
+  // began the search which has just ended.
   claim @rechecks.entries.size == old @rechecks.entries.size
   claim every at, entry in @rechecks.entries {
     entry == (old @rechecks).entries[at]
       or ((old @rechecks).entries[at] == Recheck { ..entry, outcome: :untested }
         and (old self).awaits_verdict()
-        and if entry.outcome is :passed {
+        and (if entry.outcome is not :failed {
           @run is some(run) and run.has_passed() and run.trial() == entry.trial
-        } else {
+        })
+        and if entry.outcome is not :passed {
           (old @shrinking)?.found_in == entry.trial and @shrinking is none
         })
   }
@@ -345,45 +349,46 @@ pub fn Campaign.answer(edit self, serial: Size, action: Action) -> Answer fails 
   answer
 }
 
-// Whether the run has taken the search for a reproduction one step on. No failure is forgotten, no
-// reproduction is lost or made up, and a search ends with its rerun and no sooner.
+// Whether the run has taken the search for a reproduction one step on. No failure is forgotten, and
+// no reproduction is lost or made up.
 spec fn has_searched(before: Campaign, run: Run, after: Campaign) -> Bool {
-  if before.shrinking is some(finding) and finding.is_rerun(run.trial()) {
-    return after.shrinking is none and has_filed(before, finding, run, after)
+  has_filed(before, run, after) and match after.shrinking {
+    some(finding) =>
+      outcome_of_turn(before, run) is :untested and findings.follows(before.shrinking, run, finding)
+    none => outcome_of_turn(before, run) is not :untested
   }
-
-  after.reproductions == before.reproductions
-    and after.unconfirmed == before.unconfirmed
-    and match after.shrinking {
-      some(finding) => findings.follows(before.shrinking, run, finding)
-      none => before.shrinking is none and run.has_passed()
-    }
 }
 
-// A pass leaves the earlier failure among the latest 20 that are unconfirmed. A second failure
-// makes a reproduction, unless there's one with the same faults.
-spec fn has_filed(before: Campaign, finding: Finding, rerun: Run, after: Campaign) -> Bool {
-  if rerun.has_passed() {
-    return after.reproductions == before.reproductions
-      and after.unconfirmed == before.unconfirmed.last_items(19) + [finding]
+// Only a rerun files anything. A pass leaves the earlier failure among the latest 20 that are
+// unconfirmed. A second failure makes a reproduction, unless there's one with the same faults.
+spec fn has_filed(before: Campaign, run: Run, after: Campaign) -> Bool {
+  if before.shrinking is some(finding) and finding.is_rerun(run.trial()) {
+    if run.has_passed() {
+      return after.reproductions == before.reproductions
+        and after.unconfirmed == before.unconfirmed.last_items(19) + [finding]
+    }
+
+    if not before.reproduces(run.trial().faults) {
+      return after.unconfirmed == before.unconfirmed
+        and after.reproductions.last() is some(added)
+        and after.reproductions == before.reproductions + [added]
+        and findings.follows(finding, run, added)
+    }
   }
 
-  after.unconfirmed == before.unconfirmed
-    and if before.reproduces(rerun.trial().faults) {
-      after.reproductions == before.reproductions
-    } else {
-      after.reproductions.last() is some(added)
-        and after.reproductions == before.reproductions + [added]
-        and findings.follows(finding, rerun, added)
-    }
+  after.reproductions == before.reproductions and after.unconfirmed == before.unconfirmed
+}
+
+// How this run's verdict ends the turn, which is `untested` if the turn goes on.
+spec fn outcome_of_turn(before: Campaign, run: Run) -> Outcome {
+  finding = before.shrinking else return if run.has_passed() { :passed } else { :untested }
+  if run.has_failed() and finding.is_rerun(run.trial()) { return :failed }
+  if run.has_passed() and run.trial() == finding.found_in { :unconfirmed } else { :untested }
 }
 
 // What this run's verdict makes of the entry that's due.
 spec fn outcome_after(before: Campaign, run: Run) -> Outcome {
-  if before.is_entry_waiting { return :untested }
-  finding = before.shrinking else return if run.has_passed() { :passed } else { :untested }
-  if not finding.is_rerun(run.trial()) { return :untested }
-  if run.has_failed() { :failed } else { :unconfirmed }
+  if before.is_entry_waiting { :untested } else { outcome_of_turn(before, run) }
 }
 
 spec fn is_known(campaign: Campaign, run: Run) -> Bool {
@@ -399,10 +404,8 @@ fn Campaign.learn_from(edit self, run: Run) {
 
   @coverage.record(run)
   if @is_on_new_trial() { @new_trials += 1 }
-  if @shrinking is some(finding) and finding.is_rerun(run.trial()) {
-    @end_search(finding, run)
-  } else if edit @shrinking is some(finding) {
-    finding.record(run)
+  if @shrinking is some(finding) {
+    @continue_search(finding, run)
   } else if run.has_failed() {
     @shrinking = Finding(run)
   } else {
@@ -410,25 +413,30 @@ fn Campaign.learn_from(edit self, run: Run) {
   }
 }
 
-fn Campaign.end_search(edit self, take finding: Finding, rerun: Run) {
-  proved require finding.is_rerun(rerun.trial()) and not @awaits_verdict()
+fn Campaign.continue_search(edit self, take finding: Finding, run: Run) {
+  proved require @shrinking == finding and not @awaits_verdict()
 
-  @shrinking = none
-  @end_turn(if rerun.has_passed() { :unconfirmed } else { :failed })
-  if rerun.has_passed() {
+  is_rerun = finding.is_rerun(run.trial())
+  if is_rerun and run.has_passed() {
     @unconfirmed = @unconfirmed.last_items(max_unconfirmed - 1) + [finding]
-    return
   }
 
-  finding.record(rerun)
-
-  // A failure with no faults can't be avoided, so it may be found many times.
-  is_new = @reproductions.all(known => known.trial().faults != finding.trial().faults)
-  if is_new { @reproductions.push(finding) }
+  finding.record(run)
+  if is_rerun and run.has_failed() {
+    // A failure with no faults can't be avoided, so it may be found many times.
+    is_new = @reproductions.all(known => known.trial().faults != finding.trial().faults)
+    if is_new { @reproductions.push(finding) }
+    @end_turn(:failed)
+  } else if run.has_passed() and run.trial() == finding.found_in {
+    @end_turn(:unconfirmed)
+  } else {
+    @shrinking = finding
+  }
 }
 
 fn Campaign.end_turn(edit self, outcome: Outcome) {
-  proved require @shrinking is none and not @awaits_verdict()
+  proved require not @awaits_verdict()
 
+  @shrinking = none
   if not @is_entry_waiting { @rechecks.settle(outcome) }
 }

@@ -138,7 +138,7 @@ test "a replay of the smallest failure doesn't stand in for its rerun" {
   expect campaign.reproductions.is_empty() and campaign.unconfirmed.is_empty()
 }
 
-test "a rerun ends the search, even if it fails at another point than before" {
+test "a failed rerun ends the search, even if it fails at another point than before" {
   var campaign = Campaign()
   first = campaign.next().trial
   _ = campaign.take_turn([first.faults])
@@ -155,12 +155,13 @@ test "an unconfirmed failure doesn't count toward the quota, and later trials do
   suspect = numbered(819_54).faults
   _ = campaign.take_turn([suspect])
   while campaign.next().trial != campaign.shrinking?.trial() { _ = campaign.take_turn([suspect]) }
-  _ = campaign.take_turn([])
+  while campaign.shrinking is not none { _ = campaign.take_turn([]) }
   expect campaign.unconfirmed.map(finding => finding.trial().faults) == [suspect]
   expect campaign.coverage.has_passed(suspect[0])
   expect campaign.next(quota: 1) succeeds
 
-  later = List.filled_by(20, _ => campaign.take_turn([]).0)
+  // That pair has been passed, so it comes again only once the others have.
+  later = List.filled_by(45, _ => campaign.take_turn([]).0)
   expect later.any(trial => trial.faults.has(suspect[0]))
 }
 
@@ -229,6 +230,11 @@ test "an entry that fails is untested until its search ends, and the last run se
 
   passes = each(true, false)
   campaign.expect_turn(819_54, passes)
+  if passes {
+    expect campaign.outcomes() == [:untested, :untested]
+    campaign.expect_turn(819_22_54, passes: true)
+  }
+
   expect campaign.outcomes() == [if passes { :unconfirmed } else { :failed }, :untested]
   expect (campaign.reproductions + campaign.unconfirmed).map(finding => finding.found_in)
     == [numbered(819_22_54)]
@@ -293,6 +299,9 @@ test "an unconfirmed failure or a failed replay adds nothing to the list" {
   var campaign = Campaign()
   for _ in 0..2 { _ = campaign.answer(campaign.next().serial, :give_up) }
   campaign.expect_turn(641, passes: true)
+  expect campaign.listed_numbers() == [641131421314254]  // Its failure still stands.
+
+  campaign.expect_turn(641131421314254, passes: true)
   _ = campaign.replay(numbered(819_54))
   finish(edit campaign, passes: false)
   expect campaign.unconfirmed.size == 1 and campaign.listed_numbers() == []
@@ -361,6 +370,7 @@ test "nor does a search, at whatever point the trial is added" {
   }
 
   finish(edit campaign, passes)
+  if passes { campaign.expect_turn(641131421314254, passes: true) }
   expect campaign.shrinking is none and campaign.outcomes() == [:untested]
   campaign.expect_turn(641, passes: true)
   expect campaign.outcomes() == [:passed]
@@ -435,4 +445,38 @@ test "following a campaign again and again doesn't pile up reproductions of one 
     campaign.cover_with_limit()
     expect 0 < campaign.reproductions.size <= combined_trials
   }
+}
+
+const six_faults = 819_11_24_32_41_53_54
+
+test "whichever runs of a search are strays, a real bug is reproduced" (
+  causes: [Bool; 6],
+  strays: Set<u8>,
+) {
+  set_time_limit(5m)
+  faults = numbered(six_faults).faults
+  bug = faults.filter(fault => faults.find(fault) is some(at) and causes[at])
+  var campaign = rechecking([six_faults]), strayed = Set<Trial>()
+  while campaign.rechecks.due() is not none {
+    trial = campaign.next().trial
+    is_stray = strays.any(run => run % 16 == campaign.serial) and strayed.add(trial)
+    finish(edit campaign, passes: not is_stray and not bug.all(fault => trial.faults.has(fault)))
+  }
+
+  expect campaign.outcomes() == [:failed]
+  expect campaign.reproductions.map(finding => finding.trial().faults) == [bug]
+}
+
+test "a search ends, even if the client fails everything but the reruns of smaller trials" {
+  var campaign = rechecking([six_faults]), passed = Set<Trial>()
+  while campaign.rechecks.due() is some(entry) {
+    trial = campaign.next().trial
+    expect not passed.has(trial) and campaign.serial <= 64 * 8
+
+    passes = trial != entry and campaign.shrinking?.trial() == trial
+    if passes { passed.add(trial) }
+    finish(edit campaign, passes)
+  }
+
+  expect passed.size == 63 and campaign.reproduced_faults() == [numbered(six_faults).faults_label()]
 }

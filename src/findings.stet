@@ -6,7 +6,7 @@ import ./trials { Fault, Trial }
 
 pub type Finding {
   pub readonly found_in: Trial,
-  pub readonly run: Run,                  // the failed run with the fewest faults
+  pub readonly run: Run,                  // the latest run that failed
   pub readonly passed: List<Trial> = [],  // smaller trials that the client got through
 }
   claim @run.has_failed()
@@ -101,13 +101,21 @@ pub fn Finding.next_candidate(self) -> Trial? {
   none
 }
 
-// Whether a run of this trial ends the search, by showing whether the smallest failure repeats.
+// The smallest failure that still stands. If the latest one passed its rerun, it was a stray, and
+// the search goes back to the trial that started it.
+pub fn Finding.suspect(self) -> Trial {
+  claim result == if @passed.has(@run.download.trial) { @found_in } else { @run.download.trial }
+
+  if @passed.has(@trial()) { @found_in } else { @trial() }
+}
+
+// Whether a run of this trial shows whether the smallest failure repeats.
 pub fn Finding.is_rerun(self, trial: Trial) -> Bool {
   @next_candidate() is none and trial == @trial()
 }
 
-// This is why a search ends. Whether the client passes or fails a candidate, that trial is never
-// one again, and a trial has at most 63 smaller parts. After those, there's just the rerun.
+// This is why a search ends. A trial has at most 63 smaller parts, and one that's passed is never a
+// candidate again. Between passes, each failed candidate has fewer faults than the one before.
 pub spec fn Finding.is_candidate(self, trial: Trial) -> Bool {
   is_part_of(trial, @trial())
     and trial.faults.size < @trial().faults.size

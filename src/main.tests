@@ -434,6 +434,8 @@ test "two stray GIVEUPs in a row don't block the campaign" {
     for _ in 0..2 { _ = ask("client", "GIVEUP {next_ticket(key)}") }
     expect ask("joiner", "NEXT {key}") == "TRIAL 641 {key}.3"
     expect finish("{key}.3", Client()) == "PASS"
+    expect ask("joiner", "NEXT {key}") == "TRIAL {first_trial} {key}.4"
+    expect finish("{key}.4", Client()) == "PASS"
     expect report_without(key, "untested") == [
       "STATUS exploring",
       "UNCONFIRMED 641 none 641131421314254 gave_up the client gave up",

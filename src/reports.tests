@@ -5,7 +5,8 @@ import ./helpers { finish, numbered }
 import ./trials { Trial }
 import ./witnesses { Sighting, judged_sightings, sightings_in, sightings_of }
 
-data Search { original: Trial, smallest: Trial }
+// There's no smallest failure just after one was passed.
+data Search { original: Trial, smallest: Trial? }
 
 type Partner {
   campaign: Campaign = Campaign(),
@@ -14,7 +15,7 @@ type Partner {
   passed_forms: List<Sighting> = [],
   reported: List<Text> = [],  // the REPRODUCTION lines of the latest report
   search: Search? = none,
-  unconfirmed: List<Text> = [],  // a line for every search that ended in a pass
+  unconfirmed: List<Text> = [],  // a line for every smallest failure that was then passed
   list: List<Trial> = [],
   settled: List<Text> = [],  // the results of the entries whose turns are over
   is_entry_turn: Bool = false,
@@ -64,25 +65,27 @@ fn Partner.take_turn(edit self, passes: fn(Trial) -> Bool, added: Trial? = none)
   @check_report()
 }
 
-// A search ends when its smallest failed trial has been run once more.
+// A search ends when its smallest failure is failed again, or the trial that started it is passed.
 fn Partner.follow_search(edit self, trial: Trial, has_passed: Bool) {
   original = @search?.original else trial
-  if @search?.smallest == trial {
+  is_rerun = @search is some(search) and search.smallest == trial
+  if is_rerun and has_passed {
     named = "{trial.number()} {trial.faults_label()} {original.number()}"
-    if has_passed {
-      @unconfirmed.push("UNCONFIRMED {named} gave_up the client gave up")
-    }
+    @unconfirmed.push("UNCONFIRMED {named} gave_up the client gave up")
+    @search = Search { original, smallest: none }
+  }
 
-    @search = none
-    @settle(if has_passed { "unconfirmed" } else { "failed" })
+  if has_passed and trial == original {
+    @end_turn(if @search is none { "passed" } else { "unconfirmed" })
+  } else if not has_passed and is_rerun {
+    @end_turn("failed")
   } else if not has_passed {
     @search = Search { original, smallest: trial }
-  } else if @search is none {
-    @settle("passed")
   }
 }
 
-fn Partner.settle(edit self, result: Str) {
+fn Partner.end_turn(edit self, result: Str) {
+  @search = none
   if @is_entry_turn { @settled.push(result) }
 }
 
