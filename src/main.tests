@@ -1007,3 +1007,44 @@ test "after two strays, an entry is unconfirmed only once the client has passed 
     ]
   })
 }
+
+// The address has started one campaign, and may start the rest of its 200 but no more.
+fn expect_limit_is_unspent() {
+  expect ask_many("JOIN", 199).all(reply => reply.starts_with("KEY "))
+  expect ask("greedy", "JOIN") == "ERR too_many"
+}
+
+test "a JOIN or a FOLLOW that gets ERR busy uses none of the address's limit" {
+  set_time_limit(120s)
+  with_server(() => {
+    key = join()
+    set_disk_fault(:full)
+    for request in List<Text>.filled(300, "JOIN") + List.filled(100, "FOLLOW {key}") {
+      expect write_bytes("unlucky", "{request}\n", 100ms).bytes() == "ERR busy\n"
+      close("unlucky")
+    }
+
+    set_disk_fault(:ok)
+    expect_limit_is_unspent()
+  })
+}
+
+test "nor do those that are waiting to be saved keep out the ones that come with them" {
+  set_time_limit(120s)
+  with_server(() => {
+    _ = ask_many("JOIN", 198)
+    set_disk_fault(:full)
+    replies = simulate(only: [], () => tasks.map_index(4, i => ask("client-{i}", "JOIN")))
+    expect replies == List<Text>.filled(4, "ERR busy")
+  })
+}
+
+test "JOINs that come together get just as many keys as the address has left" {
+  set_time_limit(120s)
+  with_server(() => {
+    _ = ask_many("JOIN", 198)
+    replies = simulate(only: [], () => tasks.map_index(4, i => ask("client-{i}", "JOIN")))
+    expect replies.count(it => it.starts_with("KEY ")) == 2
+    expect replies.count(it => it == "ERR too_many") == 2
+  })
+}
