@@ -1048,3 +1048,27 @@ test "JOINs that come together get just as many keys as the address has left" {
     expect replies.count(it => it == "ERR too_many") == 2
   })
 }
+
+type Start = join | follow | follow_unknown
+
+test "whichever requests fail, an address gets 200 keys in all" (steps: [(Start, Bool); 8]) {
+  set_time_limit(5m)
+  with_server(() => {
+    key = join()
+    var keys = 1
+    for (step, can_save) in steps {
+      set_disk_fault(if can_save { :ok } else { :full }, optional: true)
+      request: Text = match step {
+        :join => "JOIN"
+        :follow => "FOLLOW {key}"
+        :follow_unknown => "FOLLOW {"0".repeat(32)}"
+      }
+
+      if write_bytes("client", "{request}\n", 1s).bytes().starts_with("KEY ") { keys += 1 }
+      close("client")
+    }
+
+    set_disk_fault(:ok)
+    expect keys + ask_many("JOIN", 200).count(reply => reply.starts_with("KEY ")) == 200
+  })
+}
