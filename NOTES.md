@@ -18,6 +18,7 @@
 11. A number that `RECHECK` accepted stays in my list, just once, even if the server crashes.
 12. Adding a number changes no pair, reproduction or earlier entry, and no other campaign.
 13. Starting over never fails my client, and never gets a pair `passed` whose fault, alone, always spoils its file.
+14. Only a campaign that was really started counts against my address's limit.
 
 ## Other rules
 PROTOCOL.md has the rules for requests, verdicts, rechecks, reports and quotas. Besides those:
@@ -38,5 +39,6 @@ PROTOCOL.md has the rules for requests, verdicts, rechecks, reports and quotas. 
 - A form that was saved as passed among other faults stays passed.
 - Two campaigns that start with the same list, and whose clients behave alike and add the same numbers at the same points, are given the same trials.
 - A passed `REPLAY` doesn't take a reproduction off the report.
+- An address's `JOIN`s and `FOLLOW`s start their campaigns one at a time.
 - A `blocked` campaign still takes numbers and gives its untested entries, and can be followed.
 - Unlike `FOLLOW`, `RECHECK` drops no passed entry to make room.

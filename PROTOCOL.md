@@ -141,7 +141,7 @@ Any request may get `ERR word`, which never counts against the client.
 | `syntax` | The line isn't a request. The server closes the connection. |
 | `busy` | The server has no room for the connection, or couldn't save. It closes the connection. Send the request again later. |
 | `full` | The campaign has 200 reproductions or more, and chooses no new trials. For `FOLLOW` and `RECHECK`, the list would have more than 200 entries. |
-| `too_many` | Your address has started too many campaigns, by `JOIN` and `FOLLOW` together. It may start 200 at once, and 1,000 a day after that. A `FOLLOW` that gets `unknown_key` or `full` uses none of those, and both outrank `too_many`. |
+| `too_many` | Your address has started too many campaigns, by `JOIN` and `FOLLOW` together. It may start 200 at once, and 1,000 a day after that. A `FOLLOW` that gets `unknown_key` or `full` uses none of those, and both outrank `too_many`. Nor does a `JOIN` or `FOLLOW` that gets `busy` use any. |
 | `unknown_key` | No campaign has this key. One may be removed after 30 days with no request but `REPORT`. |
 | `unknown_trial` | No trial has this number. |
 | `expired_ticket` | The ticket isn't for the campaign's latest run. |

@@ -6,6 +6,7 @@ import server/listener
 import server/rate
 import server/rules
 import server/saved_state
+import server/slots
 import ./campaigns { Assignment, Campaign, Refusal }
 import ./downloads { Reply }
 import ./frames
@@ -103,9 +104,13 @@ fn respond(request: Request, source: u64) -> Response {
   }
 
   // Only JOIN and FOLLOW are limited, and each address has its own allowance.
-  claim before rate.spend(_, name, _) { request is :join | :follow(_) and name == "{source}" }
-  claim before State.join(_, _, _, _) { rate.spend returned true }
-  claim before rate.spend(_, _, _) { request is :join or change returned _ }
+  claim before rate.try_charge(_, name, _) { request is :join | :follow(_) and name == "{source}" }
+  claim before State.join(_, _, _, _) { rate.try_charge returned some(_) }
+  claim before rate.try_charge(_, _, _) { request is :join or change returned _ }
+
+  // The allowance stays spent only if the client gets a key.
+  claim if fails { not rate.try_charge returned some(_) or rate.refund called }
+  claim if succeeds { rate.refund never called }
 
   // No request is refused before its campaign has had the chance to count it as use.
   claim if request is :follow(_) | :next(_) | :replay(_, _) | :recheck(_, _) | :act(_, _) {
@@ -124,11 +129,14 @@ fn respond(request: Request, source: u64) -> Response {
 
   // This refuses nothing on its own account but a new campaign that's over the limit. Each edit
   // below says when it may refuse, and state_proofs.stet does the same for the saved state.
-  claim if fails error.Error(_) { saved_state.Database.change failed }
+  claim if fails error.Error(_) {
+    saved_state.Database.change failed or slots.run_when_free<Response> returned none
+  }
+
   claim if fails Refusal(reason) {
     match request {
-      :join => reason is :too_many and rate.spend returned false
-      :follow(_) => (reason is :too_many and rate.spend returned false)
+      :join => reason is :too_many and rate.try_charge returned none
+      :follow(_) => (reason is :too_many and rate.try_charge returned none)
         or any change(_, _) failed Refusal(it) { it == reason }
       :report(_) => reason is :unknown_key and State.campaign failed
       else => any change(_, _) failed Refusal(it) { it == reason }
@@ -222,10 +230,22 @@ fn respond(request: Request, source: u64) -> Response {
   }
 }
 
+// An address starts one campaign at a time. Otherwise those that are waiting to be saved, and may
+// yet fail, could get another refused as one too many.
 fn start_campaign(list: [Trial], source: u64) -> Response {
-  if not rate.spend(joins, "{source}", 1) { fail Refusal.too_many }
+  slots.run_when_free("{source}", () => 1, forever, () => start_if_allowed(list, source))
+    else fail error.new(503, code: "canceled")
+}
+
+fn start_if_allowed(list: [Trial], source: u64) -> Response {
   key = codec.hex(Random.bytes(16))
-  database.change(rules.no_caller(), (state, tx) => state.join(key, tx.now, list))
+  receipt = rate.try_charge(joins, "{source}", 1) else fail Refusal.too_many
+  database.change(rules.no_caller(), (state, tx) => state.join(key, tx.now, list)) catch e {
+    rate.refund(joins, take receipt)
+    fail e
+  }
+
+  rate.commit(take receipt)
   :lines("KEY {key}")
 }
 
