@@ -57,6 +57,20 @@ def check_campaigns():
             assert {fault.split("@")[0] for fault in faults} <= kinds, (bug, faults)
 
 
+def run_example(*flags):
+    """Runs the example client's command, and returns its exit code and the lines that it printed."""
+    command = [sys.executable, client.__file__, "%s:%d" % ADDRESS, *flags]
+    ended = subprocess.run(command, capture_output=True, text=True)
+    assert not ended.stderr, ended.stderr  # A crash exits with 1 too.
+    return ended.returncode, ended.stdout.splitlines()
+
+
+def check_exit_codes():
+    code, [line] = run_example("--bug", "compares-only-size", "--replay", "72143")
+    assert code == 1 and line.startswith("72143 FAIL "), (code, line)
+    assert run_example("--replay", "72143") == (0, ["72143 PASS"])
+
+
 def check_largest_file():
     """Forty clients at once, each with six faults that make it fetch the file several times."""
     def download(_):
@@ -151,6 +165,7 @@ def running_server():
 
 with running_server():
     check_campaigns()
+    check_exit_codes()
     check_largest_file()
     check_many_runs()
     check_outages()
