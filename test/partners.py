@@ -70,6 +70,32 @@ def check_exit_codes():
     assert code == 1 and line.startswith("72143 FAIL "), (code, line)
     assert run_example("--replay", "72143") == (0, ["72143 PASS"])
 
+    for bug in [None, *client.BUGS]:
+        code, lines = run_example(*(["--bug", bug] if bug else []))
+        found = [line.split()[1] for line in lines if line.startswith("REPRODUCTION ")]
+        assert "STATUS covered" in lines and bool(found) == bool(bug), (bug, lines)
+        assert code == (1 if bug else 0), (bug, code)
+        if bug:
+            key = lines[0].split()[1]
+            for mode in [["--replay", found[0]], ["--follow", key]]:
+                assert run_example("--bug", bug, *mode)[0] == 1, (bug, mode)
+                assert run_example(*mode)[0] == 0, (bug, mode)
+
+
+def check_stray_exit_code():
+    """A failure that didn't repeat is no reason to stop a build."""
+    real_run, output = client.Download.run, io.StringIO()
+
+    def run(download):
+        if download.ticket.endswith(".1"):
+            client.ask(ADDRESS, f"GIVEUP {download.ticket}")
+        return real_run(download)
+
+    with mock.patch("client.Download.run", run), contextlib.redirect_stdout(output):
+        with mock.patch("sys.argv", ["client.py", "%s:%d" % ADDRESS]):
+            client.main()  # This returns only if it's to exit with 0.
+    assert "UNCONFIRMED" in output.getvalue(), output.getvalue()
+
 
 def check_largest_file():
     """Forty clients at once, each with six faults that make it fetch the file several times."""
@@ -166,6 +192,7 @@ def running_server():
 with running_server():
     check_campaigns()
     check_exit_codes()
+    check_stray_exit_code()
     check_largest_file()
     check_many_runs()
     check_outages()
