@@ -3,10 +3,12 @@
 
 It runs a campaign and prints its key and its report. Give it a --bug to see one being found,
 and then --follow that key to recheck it. --recheck adds trial numbers from elsewhere.
+It exits with 1 if the trial from --replay fails, or the final report has a reproduction.
 """
 import argparse
 import hashlib
 import socket
+import sys
 import time
 import zlib
 
@@ -163,12 +165,17 @@ def main():
     if args.replay:
         number, verdict = run_trial(address, f"REPLAY {key} {args.replay}", args.bug)
         print(number, *verdict)
+        has_failed = verdict[0] == "FAIL"
     else:
         print("KEY", key, flush=True)
         for number in args.recheck:
             recheck(address, key, number)
-        for line in run_campaign(address, key, args.bug, args.runs):
+        report = run_campaign(address, key, args.bug, args.runs)
+        for line in report:
             print(*line)
+        has_failed = any(line[0] == "REPRODUCTION" for line in report)
+    if has_failed:
+        sys.exit(1)
 
 
 if __name__ == "__main__":

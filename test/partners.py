@@ -70,16 +70,20 @@ def check_exit_codes():
     assert code == 1 and line.startswith("72143 FAIL "), (code, line)
     assert run_example("--replay", "72143") == (0, ["72143 PASS"])
 
-    for bug in [None, *client.BUGS]:
-        code, lines = run_example(*(["--bug", bug] if bug else []))
-        found = [line.split()[1] for line in lines if line.startswith("REPRODUCTION ")]
-        assert "STATUS covered" in lines and bool(found) == bool(bug), (bug, lines)
-        assert code == (1 if bug else 0), (bug, code)
-        if bug:
-            key = lines[0].split()[1]
-            for mode in [["--replay", found[0]], ["--follow", key]]:
-                assert run_example("--bug", bug, *mode)[0] == 1, (bug, mode)
-                assert run_example(*mode)[0] == 0, (bug, mode)
+    with ThreadPoolExecutor(6) as pool:
+        list(pool.map(check_campaign_exit_code, [None, *client.BUGS]))
+
+
+def check_campaign_exit_code(bug):
+    code, lines = run_example(*(["--bug", bug] if bug else []))
+    found = [line.split()[1] for line in lines if line.startswith("REPRODUCTION ")]
+    assert "STATUS covered" in lines and bool(found) == bool(bug), (bug, lines)
+    assert code == (1 if bug else 0), (bug, code)
+    if bug:
+        key = lines[0].split()[1]
+        for mode in [["--replay", found[0]], ["--follow", key]]:
+            assert run_example("--bug", bug, *mode)[0] == 1, (bug, mode)
+            assert run_example(*mode)[0] == 0, (bug, mode)
 
 
 def check_stray_exit_code():

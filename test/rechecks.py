@@ -14,10 +14,12 @@ import client
 ADDRESS = ("127.0.0.1", int(os.environ["PORT"]))
 
 
-def run_example(*flags):
+def run_example(*flags, exit_code=0):
     """Runs the example client's command. Returns the key that it shows, and its other lines."""
     command = [sys.executable, client.__file__, "%s:%d" % ADDRESS, *flags]
-    first, *rest = subprocess.check_output(command, text=True).splitlines()
+    ended = subprocess.run(command, stdout=subprocess.PIPE, text=True)
+    assert ended.returncode == exit_code, (flags, ended.returncode)
+    first, *rest = ended.stdout.splitlines()
     word, key = first.split()
     assert word == "KEY", first
     return key, rest
@@ -43,7 +45,7 @@ def take_turn(key, bug=None):
 
 
 def find_cut_bug():
-    key, lines = run_example("--bug", "keeps-cut-piece")
+    key, lines = run_example("--bug", "keeps-cut-piece", exit_code=1)
     assert "STATUS covered" in lines
     assert column(lines, "REPRODUCTION", 1) == ["64121", "33751", "10231"], lines
     return key
