@@ -85,7 +85,7 @@ pub fn Campaign.next(edit self, quota: Size = max_reproductions) -> Assignment f
       any fault in result.trial.faults {
         @is_untested(fault)
           and @coverage.tests_lacking_form(result.trial, fault)
-          and if not @is_combining() {
+          and if @new_trials >= 10 or @reproductions.size >= 10 {
             every other in result.trial.faults { other == fault }
           }
       }

@@ -188,6 +188,10 @@ pub fn Coverage.choose(
     every other in faults { not hides(other, chosen[0]) }
   }
 
+  prove if has_untested and isolate {
+    every other in faults { other == chosen[0] }
+  }
+
   drawn = Trial { file, faults }
   lead = chosen.first() else return drawn
   lacking = forms.forms_of(lead).filter(form => not @has_passed_form(lead, form))
@@ -196,6 +200,10 @@ pub fn Coverage.choose(
   trial = moved_to_show(drawn, lead, lacking)
   prove if has_untested { puts_to_test(trial, lead) }
   prove if has_untested { @tests_lacking_form(trial, lead) }
+  prove if has_untested and isolate {
+    every other in trial.faults { other == lead }
+  }
+
   trial
 }
 
