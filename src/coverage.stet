@@ -200,10 +200,6 @@ pub fn Coverage.choose(
   trial = moved_to_show(drawn, lead, lacking)
   prove if has_untested { puts_to_test(trial, lead) }
   prove if has_untested { @tests_lacking_form(trial, lead) }
-  prove if has_untested and isolate {
-    every other in trial.faults { other == lead }
-  }
-
   trial
 }
 
