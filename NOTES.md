@@ -39,6 +39,6 @@ PROTOCOL.md has the rules for requests, verdicts, rechecks, reports and quotas. 
 - A form that was saved as passed among other faults stays passed.
 - Two campaigns that start with the same list, and whose clients behave alike and add the same numbers at the same points, are given the same trials.
 - A passed `REPLAY` doesn't take a reproduction off the report.
-- An address's `JOIN`s and `FOLLOW`s start their campaigns one at a time.
+- A `JOIN` or `FOLLOW` that finds its address's limit taken by campaigns that are still being saved waits to see whether they are.
 - A `blocked` campaign still takes numbers and gives its untested entries, and can be followed.
 - Unlike `FOLLOW`, `RECHECK` drops no passed entry to make room.

@@ -1072,3 +1072,12 @@ test "whichever requests fail, an address gets 200 keys in all" (steps: [(Start,
     expect keys + ask_many("JOIN", 200).count(reply => reply.starts_with("KEY ")) == 200
   })
 }
+
+test "JOINs that come together don't wait for one another's saves while the address has room" {
+  with_server(() => {
+    _ = join()
+    set_disk_fault(:slow(1s))
+    replies = tasks.map_index(20, i => ask("client-{i}", "JOIN"))
+    expect replies.all(reply => reply.starts_with("KEY "))
+  })
+}

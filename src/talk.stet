@@ -6,7 +6,6 @@ import server/listener
 import server/rate
 import server/rules
 import server/saved_state
-import server/slots
 import ./campaigns { Assignment, Campaign, Refusal }
 import ./downloads { Reply }
 import ./frames
@@ -14,6 +13,7 @@ import ./protocol { Request }
 import ./reports
 import ./state { Attempt, State, database }
 import ./trials { Trial }
+import ./unsaved
 
 const max_line_size = 256
 
@@ -130,7 +130,7 @@ fn respond(request: Request, source: u64) -> Response {
   // This refuses nothing on its own account but a new campaign that's over the limit. Each edit
   // below says when it may refuse, and state_proofs.stet does the same for the saved state.
   claim if fails error.Error(_) {
-    saved_state.Database.change failed or slots.run_when_free<Response> returned none
+    saved_state.Database.change failed or unsaved.wait_for_room returned false
   }
 
   claim if fails Refusal(reason) {
@@ -230,16 +230,14 @@ fn respond(request: Request, source: u64) -> Response {
   }
 }
 
-// An address starts one campaign at a time. Otherwise those that are waiting to be saved, and may
-// yet fail, could get another refused as one too many.
 fn start_campaign(list: [Trial], source: u64) -> Response {
-  slots.run_when_free("{source}", () => 1, forever, () => start_if_allowed(list, source))
-    else fail error.new(503, code: "canceled")
-}
+  if not unsaved.wait_for_room(source, () => rate.remaining(joins, "{source}").n > 0) {
+    fail error.new(503, code: "canceled")
+  }
 
-fn start_if_allowed(list: [Trial], source: u64) -> Response {
   key = codec.hex(Random.bytes(16))
   receipt = rate.try_charge(joins, "{source}", 1) else fail Refusal.too_many
+  _pending = unsaved.Pending(source)
   database.change(rules.no_caller(), (state, tx) => state.join(key, tx.now, list)) catch e {
     rate.refund(joins, take receipt)
     fail e
