@@ -1,8 +1,8 @@
 # Notes
 
 ## Open questions
-- Should a number that's added while that very trial is running be settled by that run? The ticket says that `NEXT` gives an entry in its turn, and only an entry's own turn settles it. So for now a run or a search that was under way when a number was added never settles it, and the trial is given again.
-- Should a campaign that has too much to hand on still be followed somehow? Its reproductions and added numbers can together come to more than a list's 200, and failed rechecks can take the reproductions alone past 200, after which `FOLLOW` always gets `ERR full`. For now that stands, since rule 8 lets none of them be dropped.
+- Should a campaign that was saved with a false `passed` lose it? Rule 13 says so, but saved campaigns have to open with the reports that they had, and nothing saved shows which passes were of a fault alone. For now a form that was saved as passed stays passed, and `FOLLOW` tests every pair afresh.
+- Should `FOLLOW` also hand on the trial that started a search? If it comes after a stray failure and before that one's rerun, the smallest failure is the stray, and a new trial that really failed isn't listed. For now the list has just the smallest failure, as PROTOCOL.md says.
 
 ## Rules that must always hold
 1. My client is never failed for something that the protocol allows.
@@ -36,9 +36,9 @@ PROTOCOL.md has the rules for requests, verdicts, rechecks, reports and quotas. 
 - A failed trial covers none of its pairs, since one bug may have hidden another.
 - A replacement comes after another fault in a new trial only once the client has passed a trial that tested that fault.
 - In a campaign that was saved before pairs had forms, the earlier passes of `cut` and `replace` count for no form.
-- A form that was saved as passed among other faults stays passed.
 - Two campaigns that start with the same list, and whose clients behave alike and add the same numbers at the same points, are given the same trials.
 - A passed `REPLAY` doesn't take a reproduction off the report.
 - A `JOIN` or `FOLLOW` that finds its address's limit taken by campaigns that are still being saved waits to see whether they are.
 - A `blocked` campaign still takes numbers and gives its untested entries, and can be followed.
+- A campaign with more than 200 trials to hand on can't be followed. Its partner can `JOIN`, and add the numbers that matter.
 - Unlike `FOLLOW`, `RECHECK` drops no passed entry to make room.

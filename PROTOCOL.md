@@ -148,6 +148,12 @@ Any request may get `ERR word`, which never counts against the client.
 
 The server also closes a connection that's been silent for a minute.
 
+## Limits
+
+- **`covered` promises no size of file.** A campaign may be covered without meeting a large one. To be sure of the largest, add 609 by `RECHECK`.
+- **No piece follows a damaged or repeated one in a reply.** So a client that mishandles such a piece isn't caught.
+- **A client that reads very slowly, or pauses for a minute, may be reset,** even in a trial with no faults. That isn't a verdict, so connect again and resume.
+
 ## Trial numbers
 
 A trial's number spells it out, so it gives the same file and the same faults on any server. It has three digits for the file (100 to 999), and then two for each fault, in rising order.
