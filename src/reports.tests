@@ -36,7 +36,8 @@ fn Partner.add(edit self, trial: Trial) {
 fn Partner.take_turn(edit self, passes: fn(Trial) -> Bool, added: Trial? = none) {
   trial = numbered(@campaign.next().trial.number())
   tested = judged_sightings(trial)
-  untested = all_faults.filter(fault => @says("PAIR {fault.label()} untested"))
+  pairs = @lines("PAIR ")
+  untested = all_faults.filter(fault => pairs.has("PAIR {fault.label()} untested"))
   if @search is none and @list.get(@settled.size) is some(entry) {
     expect trial == entry
   } else if not untested.is_empty() and @search is none {
