@@ -1,16 +1,11 @@
 #!/usr/bin/env python3
 """Runs campaigns against the built server, for clients that tell each form from what they receive."""
-import os
-import pathlib
-import subprocess
 import sys
 from concurrent.futures import ThreadPoolExecutor
 
 sys.dont_write_bytecode = True
-sys.path.insert(0, str(pathlib.Path(__file__).resolve().parent.parent / "example"))
-import client
+from harness import ADDRESS, client, running_server
 
-ADDRESS = ("127.0.0.1", int(os.environ["PORT"]))
 STAGES = ["opening", "first", "middle", "resume", "last"]
 KINDS = ["cut", "damage", "replace", "repeat"]
 FORMS = {
@@ -104,13 +99,7 @@ def check_weakness(weakness):
     assert pair in [line[2] for line in report if line[0] == "REPRODUCTION"], (weakness, report)
 
 
-command = [os.environ["PROGRAM"], "--listen", "%s:%d" % ADDRESS]
-with subprocess.Popen(command, stdout=subprocess.PIPE) as server:
-    try:
-        assert server.stdout.readline().startswith(b"listening")
-        check_correct_client()
-        with ThreadPoolExecutor(6) as pool:
-            list(pool.map(check_weakness, sorted(it for it in FORMS if it[2] != "only")))
-    finally:
-        server.terminate()
-assert server.returncode == 0
+with running_server():
+    check_correct_client()
+    with ThreadPoolExecutor(6) as pool:
+        list(pool.map(check_weakness, sorted(it for it in FORMS if it[2] != "only")))

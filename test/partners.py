@@ -3,20 +3,15 @@
 import contextlib
 import io
 import itertools
-import os
-import pathlib
 import socket
-import subprocess
 import sys
 import time
 from concurrent.futures import ThreadPoolExecutor
 from unittest import mock
 
 sys.dont_write_bytecode = True
-sys.path.insert(0, str(pathlib.Path(__file__).resolve().parent.parent / "example"))
-import client
+from harness import ADDRESS, HOST_AND_PORT, client, column, key_in, run_example, running_server
 
-ADDRESS = ("127.0.0.1", int(os.environ["PORT"]))
 LARGEST_FILE = 609  # 8,323,072 bytes
 
 
@@ -57,33 +52,23 @@ def check_campaigns():
             assert {fault.split("@")[0] for fault in faults} <= kinds, (bug, faults)
 
 
-def run_example(*flags):
-    """Runs the example client's command, and returns its exit code and the lines that it printed."""
-    command = [sys.executable, client.__file__, "%s:%d" % ADDRESS, *flags]
-    ended = subprocess.run(command, capture_output=True, text=True)
-    assert not ended.stderr, ended.stderr  # A crash exits with 1 too.
-    return ended.returncode, ended.stdout.splitlines()
-
-
 def check_exit_codes():
-    code, [line] = run_example("--bug", "compares-only-size", "--replay", "72143")
-    assert code == 1 and line.startswith("72143 FAIL "), (code, line)
-    assert run_example("--replay", "72143") == (0, ["72143 PASS"])
+    [line] = run_example("--bug", "compares-only-size", "--replay", "72143", exit_code=1)
+    assert line.startswith("72143 FAIL "), line
+    assert run_example("--replay", "72143") == ["72143 PASS"]
 
     with ThreadPoolExecutor(6) as pool:
         list(pool.map(check_campaign_exit_code, [None, *client.BUGS]))
 
 
 def check_campaign_exit_code(bug):
-    code, lines = run_example(*(["--bug", bug] if bug else []))
-    found = [line.split()[1] for line in lines if line.startswith("REPRODUCTION ")]
+    lines = run_example("--bug", bug, exit_code=1) if bug else run_example()
+    found = column(lines, "REPRODUCTION", 1)
     assert "STATUS covered" in lines and bool(found) == bool(bug), (bug, lines)
-    assert code == (1 if bug else 0), (bug, code)
     if bug:
-        key = lines[0].split()[1]
-        for mode in [["--replay", found[0]], ["--follow", key]]:
-            assert run_example("--bug", bug, *mode)[0] == 1, (bug, mode)
-            assert run_example(*mode)[0] == 0, (bug, mode)
+        for mode in [["--replay", found[0]], ["--follow", key_in(lines)]]:
+            run_example("--bug", bug, *mode, exit_code=1)
+            run_example(*mode, exit_code=0)
 
 
 def check_stray_exit_code():
@@ -96,7 +81,7 @@ def check_stray_exit_code():
         return real_run(download)
 
     with mock.patch("client.Download.run", run), contextlib.redirect_stdout(output):
-        with mock.patch("sys.argv", ["client.py", "%s:%d" % ADDRESS]):
+        with mock.patch("sys.argv", ["client.py", HOST_AND_PORT]):
             client.main()  # This returns only if it's to exit with 0.
     assert "UNCONFIRMED" in output.getvalue(), output.getvalue()
 
@@ -179,18 +164,6 @@ def check_join_limit():
         assert all(join_from("127.0.0.1").startswith(b"KEY ") for _ in range(200))
         assert join_from("127.0.0.1") == b"ERR too_many\n"
         assert join_from("127.0.0.2").startswith(b"KEY ")
-
-
-@contextlib.contextmanager
-def running_server():
-    command = [os.environ["PROGRAM"], "--listen", "%s:%d" % ADDRESS]
-    with subprocess.Popen(command, stdout=subprocess.PIPE) as server:
-        try:
-            assert server.stdout.readline().startswith(b"listening")
-            yield
-        finally:
-            server.terminate()
-    assert server.returncode == 0
 
 
 with running_server():

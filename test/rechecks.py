@@ -1,36 +1,9 @@
 #!/usr/bin/env python3
 """Finds bugs, mends them and rechecks them against the built server, over real sockets."""
-import contextlib
-import os
-import pathlib
-import signal
-import subprocess
 import sys
 
 sys.dont_write_bytecode = True
-sys.path.insert(0, str(pathlib.Path(__file__).resolve().parent.parent / "example"))
-import client
-
-ADDRESS = ("127.0.0.1", int(os.environ["PORT"]))
-
-
-def run_example(*flags, exit_code=0):
-    """Runs the example client's command. Returns the key that it shows, and its other lines."""
-    command = [sys.executable, client.__file__, "%s:%d" % ADDRESS, *flags]
-    ended = subprocess.run(command, stdout=subprocess.PIPE, text=True)
-    assert ended.returncode == exit_code, (flags, ended.returncode)
-    first, *rest = ended.stdout.splitlines()
-    word, key = first.split()
-    assert word == "KEY", first
-    return key, rest
-
-
-def report(key):
-    return [" ".join(words) for words in client.ask(ADDRESS, f"REPORT {key}")]
-
-
-def column(lines, heading, position):
-    return [line.split()[position] for line in lines if line.startswith(heading)]
+from harness import ADDRESS, client, column, key_in, report, run_example, running_server
 
 
 def take_turn(key, bug=None):
@@ -45,10 +18,10 @@ def take_turn(key, bug=None):
 
 
 def find_cut_bug():
-    key, lines = run_example("--bug", "keeps-cut-piece", exit_code=1)
+    lines = run_example("--bug", "keeps-cut-piece", exit_code=1)
     assert "STATUS covered" in lines
     assert column(lines, "REPRODUCTION", 1) == ["64121", "33751", "10231"], lines
-    return key
+    return key_in(lines)
 
 
 def check_mended(old_key):
@@ -69,9 +42,9 @@ def check_mended(old_key):
     assert lines[0] == "STATUS exploring" and column(lines, "RECHECK", 3) == ["passed"] * 3, lines
     assert client.run_campaign(ADDRESS, key, show=lambda *_: None)[0] == ["STATUS", "covered"]
 
-    shown_key, lines = run_example("--follow", old_key)
-    assert lines[:3] == ["64121 PASS", "33751 PASS", "10231 PASS"], lines
-    assert lines[-25:] == report(shown_key) == report(key), lines
+    lines = run_example("--follow", old_key)
+    assert lines[1:4] == ["64121 PASS", "33751 PASS", "10231 PASS"], lines
+    assert lines[-25:] == report(key_in(lines)) == report(key), lines
     assert report(old_key) == old_report
 
 
@@ -134,16 +107,18 @@ def check_added_failure():
 
 
 def check_example_adds(old_key):
-    _, lines = run_example("--recheck", "72143", "556414243")
-    assert lines[:2] == ["72143 PASS", "556414243 PASS"] and "STATUS covered" in lines, lines
+    lines = run_example("--recheck", "72143", "556414243")
+    assert lines[1:3] == ["72143 PASS", "556414243 PASS"] and "STATUS covered" in lines, lines
     assert lines[-3:] == [
         "RECHECK 72143 replace@resume passed",
         "RECHECK 556414243 cut@resume,damage@resume,replace@resume passed",
         "END",
     ], lines
+    assert lines[-24:] == report(key_in(lines)), lines
 
-    _, lines = run_example("--follow", old_key, "--recheck", "417", "33751", "--recheck", "819")
-    assert lines[:5] == [f"{number} PASS" for number in [64121, 33751, 10231, 417, 819]], lines
+    lines = run_example("--follow", old_key, "--recheck", "417", "33751", "--recheck", "819")
+    assert lines[1:6] == [f"{number} PASS" for number in [64121, 33751, 10231, 417, 819]], lines
+    assert lines[-27:] == report(key_in(lines)), lines
 
 
 def check_added_numbers_last(old_key):
@@ -160,18 +135,6 @@ def check_added_numbers_last(old_key):
         assert column(report(key), "RECHECK", 1) == numbers
         assert column(report(client.follow(ADDRESS, key)), "RECHECK", 1) == numbers
         assert report(old_key) == old_report
-
-
-@contextlib.contextmanager
-def running_server(kill=False):
-    command = [os.environ["PROGRAM"], "--listen", "%s:%d" % ADDRESS]
-    with subprocess.Popen(command, stdout=subprocess.PIPE) as server:
-        try:
-            assert server.stdout.readline().startswith(b"listening")
-            yield
-        finally:
-            server.send_signal(signal.SIGKILL if kill else signal.SIGTERM)
-    assert server.returncode == (-signal.SIGKILL if kill else 0)
 
 
 with running_server():
