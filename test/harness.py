@@ -42,8 +42,10 @@ def run_example(*flags, exit_code=0):
     """Runs the example client's command, and returns the lines that it printed."""
     command = [sys.executable, client.__file__, HOST_AND_PORT, *flags]
     ended = subprocess.run(command, capture_output=True, text=True)
-    assert not ended.stderr, ended.stderr  # A crash exits with 1 too.
-    assert ended.returncode == exit_code, (flags, ended.returncode)
+    assert ended.returncode == exit_code, (flags, ended.returncode, ended.stderr)
+
+    # A crash exits with 1 too. Only a bad option, which exits with 2, has anything to say here.
+    assert bool(ended.stderr) == (exit_code == 2), ended.stderr
     return ended.stdout.splitlines()
 
 

@@ -10,7 +10,9 @@ from concurrent.futures import ThreadPoolExecutor
 from unittest import mock
 
 sys.dont_write_bytecode = True
-from harness import ADDRESS, HOST_AND_PORT, client, column, key_in, run_example, running_server
+from harness import (
+    ADDRESS, HOST_AND_PORT, client, column, key_in, report, run_example, running_server,
+)
 
 LARGEST_FILE = 609  # 8,323,072 bytes
 
@@ -22,9 +24,9 @@ def replay(key, number, bug=None):
 def reproductions(bug):
     """Runs a campaign, checks what it reports by replaying it, and returns the faults of each."""
     key = client.join(ADDRESS)
-    report = client.run_campaign(ADDRESS, key, bug, min_runs=20, show=lambda *_: None)
-    assert report[0] == ["STATUS", "covered"], report
-    found = [line[1:] for line in report if line[0] == "REPRODUCTION"]
+    lines = client.run_campaign(ADDRESS, key, bug, min_runs=20, show=lambda *_: None)
+    assert lines[0] == ["STATUS", "covered"], lines
+    found = [line[1:] for line in lines if line[0] == "REPRODUCTION"]
     for number, _, _, *reason in found:
         assert replay(key, number, bug) == ["FAIL", *reason], (bug, number)
         assert replay(key, number) == ["PASS"], number
@@ -158,12 +160,23 @@ def join_from(host):
         return connection.makefile("rb").readline()
 
 
+def use_up_joins():
+    """Starts the 200 campaigns that an address may, and returns the first one's key."""
+    replies = [join_from("127.0.0.1") for _ in range(200)]
+    assert all(reply.startswith(b"KEY ") for reply in replies)
+    assert join_from("127.0.0.1") == b"ERR too_many\n"
+    return replies[0].split()[1].decode()
+
+
 def check_join_limit():
-    """One address that uses up its JOINs doesn't use up another's."""
-    with running_server():
-        assert all(join_from("127.0.0.1").startswith(b"KEY ") for _ in range(200))
-        assert join_from("127.0.0.1") == b"ERR too_many\n"
+    """One address that uses up its JOINs doesn't use up another's, and a restart renews them."""
+    with running_server("--data", "new_data"):
+        key = use_up_joins()
         assert join_from("127.0.0.2").startswith(b"KEY ")
+
+    with running_server("--data", "new_data"):
+        assert report(key)[0] == "STATUS exploring"
+        use_up_joins()
 
 
 with running_server():
