@@ -13,19 +13,44 @@ fn with_server(scene: fn()) {
   scenarios.run(main, settings: ["--listen", "127.0.0.1:8090"], scene)
 }
 
+fn restart() {
+  power_loss()
+  start([])
+  for connection in ["joiner", "reader"] { close(connection) }
+}
+
 // Sends a request on the named connection, which stays open, and returns the reply as text.
 fn ask(connection: Str, request: Str) -> Text {
   write_bytes(connection, "{request}\n", 10s).bytes().utf8_lossy().trim_end()
+}
+
+// Sends the request this many times at once, and returns the replies.
+fn ask_many(request: Str, times: Size) -> List<Text> {
+  replies = write_bytes_until(
+    "greedy",
+    "{request}\n".repeat(times),
+    10s,
+    it => it.bytes().count(byte => byte == '\n') == times,
+  )
+  replies.bytes().utf8_lossy().lines().map(line => copy line)
 }
 
 fn join() -> Text {
   ask("joiner", "JOIN").strip_prefix("KEY ") else panic("no key was given")
 }
 
+fn follow(key: Str) -> Text {
+  ask("joiner", "FOLLOW {key}").strip_prefix("KEY ") else panic("no key was given")
+}
+
+fn recheck(key: Str, number: Int) -> Text { ask("joiner", "RECHECK {key} {number}") }
+
 fn ticket_in(trial_line: Str) -> Text {
   ["TRIAL", _, ticket] = trial_line.words().list() else panic("not a trial: {trial_line}")
   ticket
 }
+
+fn next_ticket(key: Str) -> Text { ticket_in(ask("joiner", "NEXT {key}")) }
 
 fn replay(key: Str, number: Int) -> Text { ticket_in(ask("joiner", "REPLAY {key} {number}")) }
 
@@ -54,6 +79,42 @@ fn finish(ticket: Str, take client: Client, connection: Str = "client") -> Text 
   }
 
   panic("the trial didn't end")
+}
+
+fn give_up(key: Str, times: Int = 1) {
+  for _ in 0..times {
+    expect ask("client", "GIVEUP {next_ticket(key)}").starts_with("FAIL")
+  }
+}
+
+data Report { lines: List<Text> }
+
+// Returns none if no campaign has this key.
+fn find_report(key: Str) -> Report? {
+  reply = ask("reader", "REPORT {key}")
+  if reply == "ERR unknown_key" { return none }
+  if not reply.starts_with("STATUS ") { panic("not a report: {reply}") }
+  Report { lines: reply.lines().map(line => copy line) }
+}
+
+fn has_campaign(key: Str) -> Bool { find_report(key) is not none }
+
+fn report_of(key: Str) -> Report { find_report(key) else panic("the key is unknown") }
+
+fn Report.status(self) -> Text { @lines[0].trim_prefix("STATUS ") }
+
+fn Report.has(self, word: Str) -> Bool { @lines.any(line => line.words().has(word)) }
+
+// The lines that don't have this word, which is a heading such as PAIR or a result such as passed.
+fn Report.without(self, word: Str) -> List<Text> {
+  @lines.filter(line => not line.words().has(word))
+}
+
+// Runs trials until the campaign is first covered, and returns their verdicts.
+fn cover(key: Str, client: Client) -> List<Text> {
+  var verdicts = List<Text>()
+  while report_of(key).status() != "covered" { verdicts.push(finish(next_ticket(key), client)) }
+  verdicts
 }
 
 test "each campaign gets its own key, which is never written to disk" {
@@ -252,10 +313,10 @@ test "nothing that a campaign is told depends on another's results" {
     key = join()
     expect finish(next_ticket(key), Client()) == "PASS"
     for _ in 0..3 { _ = ask("client", "GIVEUP {next_ticket(key)}") }
-    report = ask("reader", "REPORT {key}")
+    report = report_of(key)
 
-    expect report.contains("REPRODUCTION") and transcript() == alone
-    expect ask("reader", "REPORT {key}") == report
+    expect report.has("REPRODUCTION") and transcript() == alone
+    expect report_of(key) == report
   })
 }
 
@@ -298,29 +359,19 @@ test "requests for the next trial that arrive together get the same one" {
   })
 }
 
-// The report, without the lines of the pairs that have this result.
-fn report_without(key: Str, result: Str) -> List<Text> {
-  ask("reader", "REPORT {key}")
-    .lines()
-    .filter(line => not line.ends_with(result))
-    .map(line => copy line)
-}
-
-fn next_ticket(key: Str) -> Text { ticket_in(ask("joiner", "NEXT {key}")) }
-
 test "a careful client covers every pair in 38 trials, and no other campaign is touched" {
   set_time_limit(120s)
   with_server(() => {
     client = each(Client(), Client(starts_over_after: Trouble.all), Client(resumes: false))
     (key, other_key) = (join(), join())
     for _ in 0..38 {
-      expect report_without(key, "passed")[0] == "STATUS exploring"
+      expect report_of(key).status() == "exploring"
       expect finish(next_ticket(key), client) == "PASS"
     }
 
-    expect report_without(key, "passed") == ["STATUS covered", "END"]
-    expect report_without(other_key, "untested") == ["STATUS exploring", "END"]
-    expect ask("reader", "REPORT {"0".repeat(32)}") == "ERR unknown_key"
+    expect report_of(key).without("passed") == ["STATUS covered", "END"]
+    expect report_of(other_key).without("untested") == ["STATUS exploring", "END"]
+    expect not has_campaign("0".repeat(32))
   })
 }
 
@@ -330,11 +381,8 @@ test "a client that leaves part of a cut piece in its file is shown a cut that i
     expect finish(replay(join(), 641_21), Client([:leaves_cut_bytes])).starts_with("FAIL")
 
     key = join()
-    while report_without(key, "passed")[0] != "STATUS covered" {
-      _ = finish(next_ticket(key), Client([:leaves_cut_bytes]))
-    }
-
-    expect report_without(key, "passed").any(line => line.starts_with("PAIR cut@"))
+    _ = cover(key, Client([:leaves_cut_bytes]))
+    expect report_of(key).without("passed").any(line => line.starts_with("PAIR cut@"))
   })
 }
 
@@ -345,11 +393,8 @@ test "a client that gives up inside the middle piece's line is told that it fail
     expect finish(replay(join(), 100_31), client) == "FAIL gave_up the client gave up"
 
     key = join()
-    while report_without(key, "passed")[0] != "STATUS covered" {
-      _ = finish(next_ticket(key), client)
-    }
-
-    expect report_without(key, "passed").has("PAIR cut@middle failed")
+    _ = cover(key, client)
+    expect report_of(key).without("passed").has("PAIR cut@middle failed")
   })
 }
 
@@ -369,14 +414,14 @@ test "a failure is reported once it has been shrunk, even across power failures"
   with_server(() => {
     key = join()
     while finish(next_ticket(key), Client([:keeps_old_version])) == "PASS" {}
-    while report_without(key, "untested")[0] == "STATUS shrinking" {
-      expect not ask("reader", "REPORT {key}").contains("REPRODUCTION")
+    while report_of(key).status() == "shrinking" {
+      expect not report_of(key).has("REPRODUCTION")
       _ = finish(next_ticket(key), Client([:keeps_old_version]))
       restart()
     }
 
     reason = "wrong_checksum the checksum isn't that of the file's latest version"
-    expect report_without(key, "untested").filter(line => not line.ends_with("passed")) == [
+    expect report_of(key).without("untested").filter(line => not line.ends_with("passed")) == [
       "STATUS exploring",
       "PAIR replace@resume failed",
       "REPRODUCTION 72143 replace@resume 721111231344351 {reason}",
@@ -386,12 +431,6 @@ test "a failure is reported once it has been shrunk, even across power failures"
   })
 }
 
-fn restart() {
-  power_loss()
-  start([])
-  for connection in ["joiner", "reader"] { close(connection) }
-}
-
 const first_trial = 641131421314254
 const first_faults = "replace@opening,repeat@opening,cut@first,cut@middle,damage@resume,repeat@last"
 
@@ -399,23 +438,23 @@ const first_faults = "replace@opening,repeat@opening,cut@first,cut@middle,damage
 // rest.
 fn expect_stray_is_unconfirmed(key: Str) {
   while not ask("joiner", "NEXT {key}").starts_with("TRIAL {first_trial} ") {
-    expect report_without(key, "passed")[0] == "STATUS shrinking"
+    expect report_of(key).status() == "shrinking"
     expect finish(next_ticket(key), Client()) == "PASS"
   }
 
   ticket = next_ticket(key)
-  expect ticket != "{key}.1" and report_without(key, "passed")[0] == "STATUS shrinking"
+  expect ticket != "{key}.1" and report_of(key).status() == "shrinking"
   restart()
-  expect next_ticket(key) == ticket and report_without(key, "passed")[0] == "STATUS shrinking"
+  expect next_ticket(key) == ticket and report_of(key).status() == "shrinking"
   expect finish(ticket, Client()) == "PASS"
 
-  while report_without(key, "passed")[0] == "STATUS exploring" {
+  while report_of(key).status() == "exploring" {
     expect finish(next_ticket(key), Client()) == "PASS"
   }
 
   restart()
   named = "{first_trial} {first_faults} {first_trial}"
-  expect report_without(key, "passed")
+  expect report_of(key).without("passed")
     == ["STATUS covered", "UNCONFIRMED {named} gave_up the client gave up", "END"]
 }
 
@@ -436,7 +475,7 @@ test "two stray GIVEUPs in a row don't block the campaign" {
     expect finish("{key}.3", Client()) == "PASS"
     expect ask("joiner", "NEXT {key}") == "TRIAL {first_trial} {key}.4"
     expect finish("{key}.4", Client()) == "PASS"
-    expect report_without(key, "untested") == [
+    expect report_of(key).without("untested") == [
       "STATUS exploring",
       "UNCONFIRMED 641 none 641131421314254 gave_up the client gave up",
       "END",
@@ -450,7 +489,7 @@ test "a client that fails twice with no faults is blocked, for the second reason
     for _ in 0..2 { _ = ask("client", "GIVEUP {next_ticket(key)}") }
     reason = "incomplete finished before piece 0 of version 1 had been sent intact"
     expect ask("client", "DONE {next_ticket(key)} {"0".repeat(64)}") == "FAIL {reason}"
-    expect report_without(key, "untested")
+    expect report_of(key).without("untested")
       == ["STATUS blocked", "REPRODUCTION 641 none 641131421314254 {reason}", "END"]
   })
 }
@@ -474,12 +513,12 @@ test "a campaign is removed only after 30 days without use" {
     move_clock(day * 30 - 1m)
     _ = join()
     _ = next_ticket(used)
-    expect ask("reader", "REPORT {unused}").starts_with("STATUS")
+    expect has_campaign(unused)
 
     move_clock(2m)
     _ = join()
-    expect ask("reader", "REPORT {unused}") == "ERR unknown_key"
-    expect ask("reader", "REPORT {used}").starts_with("STATUS")
+    expect not has_campaign(unused)
+    expect has_campaign(used)
   })
 }
 
@@ -493,7 +532,7 @@ test "a campaign whose requests are refused is still in use" {
 
     move_clock(day * 20)
     _ = join()
-    expect ask("reader", "REPORT {key}").starts_with("STATUS")
+    expect has_campaign(key)
   })
 }
 
@@ -508,7 +547,7 @@ test "any request but REPORT keeps a campaign for 30 more days, whatever its ans
 
     move_clock(day * 20)
     _ = join()
-    expect ask("reader", "REPORT {key}").starts_with("STATUS") != request.starts_with("REPORT")
+    expect has_campaign(key) != request.starts_with("REPORT")
   })
 }
 
@@ -534,7 +573,7 @@ test "whatever fails, a failure that the client was told of is kept" {
     key = join()
     ticket = next_ticket(key)
     reply = simulate(() => ask("client", "GIVEUP {ticket}"))
-    status = report_without(key, "untested")
+    status = report_of(key).without("untested")
     expect status == ["STATUS shrinking", "END"]
       or (status == ["STATUS exploring", "END"] and not reply.starts_with("FAIL"))
   })
@@ -570,7 +609,7 @@ test "an old campaign keeps its reproductions, and has to pass its cuts and repl
       "REPRODUCTION 79753 replace@last 797121424313353 {skipped} hadn't been sent intact",
       "END",
     ]
-    report = report_without(old_covered_key, "passed")
+    report = report_of(old_covered_key).without("passed")
     expect report[11..] == reproductions
     expect report[..11] == [
       "STATUS exploring",
@@ -586,12 +625,9 @@ test "an old campaign keeps its reproductions, and has to pass its cuts and repl
       "PAIR replace@last failed",
     ]
 
-    while report_without(old_covered_key, "passed")[0] != "STATUS covered" {
-      expect finish(next_ticket(old_covered_key), Client()) == "PASS"
-    }
-
+    expect cover(old_covered_key, Client()).all(verdict => verdict == "PASS")
     restart()
-    later = report_without(old_covered_key, "passed")
+    later = report_of(old_covered_key).without("passed")
     expect later[0] == "STATUS covered" and later[4..] == reproductions
   })
 }
@@ -601,29 +637,12 @@ test "a search that was saved by the old build ends with a rerun too" {
   with_old_data(() => expect_stray_is_unconfirmed(old_shrinking_key))
 }
 
-fn follow(key: Str) -> Text {
-  ask("joiner", "FOLLOW {key}").strip_prefix("KEY ") else panic("no key was given")
-}
-
-fn report_of(key: Str) -> Text { ask("reader", "REPORT {key}") }
-
-// The report, without its PAIR lines.
-fn summary(key: Str) -> List<Text> {
-  report_of(key).lines().filter(line => not line.starts_with("PAIR ")).map(line => copy line)
-}
-
-fn give_up(key: Str, times: Int = 1) {
-  for _ in 0..times {
-    expect ask("client", "GIVEUP {next_ticket(key)}").starts_with("FAIL")
-  }
-}
-
 test "a blocked campaign's reproduction may pass, be unconfirmed or fail in those that follow" {
   with_server(() => {
     blocked = join()
     give_up(blocked, times: 3)
     report = report_of(blocked)
-    expect report.starts_with("STATUS blocked")
+    expect report.status() == "blocked"
 
     (mended, erratic, broken) = (follow(blocked), follow(blocked), follow(blocked))
     expect finish(next_ticket(mended), Client()) == "PASS"
@@ -632,14 +651,16 @@ test "a blocked campaign's reproduction may pass, be unconfirmed or fail in thos
     give_up(broken, times: 2)
 
     finding = "641 none 641 gave_up the client gave up"
-    expect summary(mended) == ["STATUS exploring", "RECHECK 641 none passed", "END"]
-    expect summary(erratic)
+    expect report_of(mended).without("PAIR")
+      == ["STATUS exploring", "RECHECK 641 none passed", "END"]
+    expect report_of(erratic).without("PAIR")
       == ["STATUS exploring", "UNCONFIRMED {finding}", "RECHECK 641 none unconfirmed", "END"]
-    expect summary(broken)
+    expect report_of(broken).without("PAIR")
       == ["STATUS blocked", "REPRODUCTION {finding}", "RECHECK 641 none failed", "END"]
     expect report_of(blocked) == report
     for key in [mended, erratic, broken] {
-      expect summary(follow(key)) == ["STATUS rechecking", "RECHECK 641 none untested", "END"]
+      expect report_of(follow(key)).without("PAIR")
+        == ["STATUS rechecking", "RECHECK 641 none untested", "END"]
     }
   })
 }
@@ -651,13 +672,13 @@ test "a search that's under way is followed, and then the two campaigns go their
     expect ask("joiner", "NEXT {earlier}") == "TRIAL 641 {earlier}.2"
     key = follow(earlier)
     report = report_of(key)
-    expect summary(key)
+    expect report_of(key).without("PAIR")
       == ["STATUS rechecking", "RECHECK {first_trial} {first_faults} untested", "END"]
 
     expect ask("client", "GIVEUP {key}.2") == "ERR expired_ticket"
     expect ask("client", "GIVEUP {earlier}.2") == "FAIL gave_up the client gave up"
     give_up(earlier)
-    expect summary(earlier)[0] == "STATUS blocked" and report_of(key) == report
+    expect report_of(earlier).status() == "blocked" and report_of(key) == report
 
     expect ask("joiner", "NEXT {key}") == "TRIAL {first_trial} {key}.1"
     expect finish(replay(key, first_trial), Client()) == "PASS"
@@ -673,20 +694,10 @@ test "following a campaign that has had no trial is like joining" {
     earlier = join()
     key = follow(earlier)
     expect key.size == 32 and key != earlier and count_writes_containing(key) == 0
-    expect report_of(key) == report_of(earlier) and summary(key) == ["STATUS exploring", "END"]
+    expect report_of(key) == report_of(earlier)
+      and report_of(key).without("PAIR") == ["STATUS exploring", "END"]
     expect ask("joiner", "NEXT {key}") == "TRIAL {first_trial} {key}.1"
   })
-}
-
-// Sends the request this many times at once, and returns the replies.
-fn ask_many(request: Str, times: Size) -> List<Text> {
-  replies = write_bytes_until(
-    "greedy",
-    "{request}\n".repeat(times),
-    10s,
-    it => it.bytes().count(byte => byte == '\n') == times,
-  )
-  replies.bytes().utf8_lossy().lines().map(line => copy line)
 }
 
 test "FOLLOW shares the limit on JOIN, and an unknown key uses none of it" {
@@ -713,7 +724,7 @@ test "a FOLLOW that's over the limit still counts as use" {
     wait(4m)
     close("joiner")
     for _ in 0..2 { _ = join() }  // Each removes up to 100.
-    expect report_of(used).starts_with("STATUS") and report_of(unused) == "ERR unknown_key"
+    expect has_campaign(used) and not has_campaign(unused)
   })
 }
 
@@ -724,14 +735,14 @@ test "FOLLOW doesn't clear out the campaign that it follows, and either may go w
     move_clock(day * 31)
     later = follow(earlier)
     (kept, removed) = each((earlier, later), (later, earlier))
+    expect has_campaign(kept) and has_campaign(removed)
     report = report_of(kept)
-    expect report.starts_with("STATUS") and report_of(removed).starts_with("STATUS")
 
     move_clock(day * 20)
     _ = next_ticket(kept)
     move_clock(day * 20)
     _ = join()
-    expect report_of(removed) == "ERR unknown_key" and report_of(kept) == report
+    expect not has_campaign(removed) and report_of(kept) == report
     expect finish(next_ticket(kept), Client()) == "PASS"
   })
 }
@@ -744,13 +755,14 @@ test "FOLLOWs that race with a verdict each get a key, and a list from before it
     replies = simulate(only: [], () => tasks.map_index(3, i => ask("client-{i}", requests[i])))
     expect replies[0] != replies[2] and replies[1] == "FAIL gave_up the client gave up"
     for reply in [replies[0], replies[2]] {
-      ["STATUS rechecking", line, "END"] = summary(reply.trim_prefix("KEY ")) else panic("{reply}")
+      lines = report_of(reply.trim_prefix("KEY ")).without("PAIR")
+      ["STATUS rechecking", line, "END"] = lines else panic("{reply}")
       expect line == "RECHECK {first_trial} {first_faults} untested"
         or line == "RECHECK 641 none untested"
     }
 
     give_up(key)
-    expect summary(key)[0] == "STATUS blocked"
+    expect report_of(key).status() == "blocked"
   })
 }
 
@@ -763,14 +775,15 @@ test "whatever fails, a key from FOLLOW has its whole list, and the old campaign
     close("reader")
     expect report_of(earlier) == report
     if reply.strip_prefix("KEY ") is some(key) {
-      expect summary(key) == ["STATUS rechecking", "RECHECK 641 none untested", "END"]
+      expect report_of(key).without("PAIR")
+        == ["STATUS rechecking", "RECHECK 641 none untested", "END"]
     }
   })
 }
 
 test "a campaign that was saved by the old build can be followed" {
   with_old_data(() => {
-    expect summary(follow(old_covered_key)) == [
+    expect report_of(follow(old_covered_key)).without("PAIR") == [
       "STATUS rechecking",
       "RECHECK 72143 replace@resume untested",
       "RECHECK 37723 replace@first untested",
@@ -782,29 +795,27 @@ test "a campaign that was saved by the old build can be followed" {
 
 test "so can a search that was saved by the old build" {
   with_old_data(() => {
-    expect summary(follow(old_shrinking_key))
+    expect report_of(follow(old_shrinking_key)).without("PAIR")
       == ["STATUS rechecking", "RECHECK {first_trial} {first_faults} untested", "END"]
   })
 }
-
-fn recheck(key: Str, number: Int) -> Text { ask("joiner", "RECHECK {key} {number}") }
 
 test "a covered campaign is rechecking until the numbers that were added are settled" {
   set_time_limit(120s)
   with_server(() => {
     key = join()
     for _ in 0..38 { expect finish(next_ticket(key), Client()) == "PASS" }
-    expect report_without(key, "passed") == ["STATUS covered", "END"]
+    expect report_of(key).without("passed") == ["STATUS covered", "END"]
 
     added = [recheck(key, 64121), recheck(key, 417)]
     expect added == ["RECHECK 64121 cut@first untested", "RECHECK 417 none untested"]
-    expect report_without(key, "passed") == ["STATUS rechecking", added[0], added[1], "END"]
+    expect report_of(key).without("passed") == ["STATUS rechecking", added[0], added[1], "END"]
     for number in [64121, 417] {
       line = ask("joiner", "NEXT {key}")
       expect line.starts_with("TRIAL {number} ") and finish(ticket_in(line), Client()) == "PASS"
     }
 
-    expect summary(key)
+    expect report_of(key).without("PAIR")
       == ["STATUS covered", "RECHECK 64121 cut@first passed", "RECHECK 417 none passed", "END"]
     report = report_of(key)
     expect recheck(key, 64121) == "RECHECK 64121 cut@first passed" and report_of(key) == report
@@ -816,7 +827,7 @@ test "RECHECK refuses an unknown key, and then a number that no trial has" {
     key = join()
     for number in [99, 41715, 4174231] { expect recheck(key, number) == "ERR unknown_trial" }
     for number in [417, 99] { expect recheck("0".repeat(32), number) == "ERR unknown_key" }
-    expect summary(key) == ["STATUS exploring", "END"]
+    expect report_of(key).without("PAIR") == ["STATUS exploring", "END"]
   })
 }
 
@@ -835,7 +846,7 @@ test "a list takes 200 numbers, which use none of the address's limit, and then 
     expect recheck(key, 300) == "ERR full"
     move_clock(day * 20)
     _ = join()
-    expect summary(key) == ["STATUS rechecking"] + lines + ["END"]
+    expect report_of(key).without("PAIR") == ["STATUS rechecking"] + lines + ["END"]
   })
 }
 
@@ -844,10 +855,10 @@ test "a ticket outlasts a RECHECK and a power failure, and its verdict doesn't s
     key = join()
     ticket = next_ticket(key)
     entry = recheck(key, 417)
-    expect summary(key) == ["STATUS rechecking", entry, "END"]
+    expect report_of(key).without("PAIR") == ["STATUS rechecking", entry, "END"]
     restart()
     expect next_ticket(key) == ticket and finish(ticket, Client()) == "PASS"
-    expect summary(key) == ["STATUS rechecking", entry, "END"]
+    expect report_of(key).without("PAIR") == ["STATUS rechecking", entry, "END"]
     expect ask("joiner", "NEXT {key}") == "TRIAL 417 {key}.2"
   })
 }
@@ -859,7 +870,7 @@ test "numbers that are added together are each listed once" {
     replies = simulate(only: [], () => tasks.map_index(3, i => ask("client-{i}", requests[i])))
     (one, other) = ("RECHECK 417 none untested", "RECHECK 819 none untested")
     expect replies == [one, other, one]
-    expect summary(key).sorted() == ["END", one, other, "STATUS rechecking"]
+    expect report_of(key).without("PAIR").sorted() == ["END", one, other, "STATUS rechecking"]
   })
 }
 
@@ -875,20 +886,21 @@ test "a RECHECK that races with NEXT is settled only if NEXT gave its trial" {
     }
 
     give_up(key, times: runs)
-    lines = summary(key)
-    expect lines[0] == "STATUS blocked" and lines[2..] == ["RECHECK 417 none {outcome}", "END"]
+    report = report_of(key)
+    expect report.status() == "blocked"
+    expect report.without("PAIR")[2..] == ["RECHECK 417 none {outcome}", "END"]
   })
 }
 
 test "whatever fails, a number that was accepted is listed, and asking again lists it once" {
   with_server(() => {
     key = join()
-    expect summary(key) == ["STATUS exploring", "END"]
+    expect report_of(key).without("PAIR") == ["STATUS exploring", "END"]
     reply = simulate(() => ask("client", "RECHECK {key} 417"))
     restart()
     listed: List<Text> = ["STATUS rechecking", "RECHECK 417 none untested", "END"]
-    if reply.starts_with("RECHECK") { expect summary(key) == listed }
-    expect recheck(key, 417) == listed[1] and summary(key) == listed
+    if reply.starts_with("RECHECK") { expect report_of(key).without("PAIR") == listed }
+    expect recheck(key, 417) == listed[1] and report_of(key).without("PAIR") == listed
   })
 }
 
@@ -896,21 +908,11 @@ test "a search that was saved by the old build doesn't settle a number that's ad
   with_old_data(() => {
     entry = recheck(old_shrinking_key, 641)
     give_up(old_shrinking_key, times: 2)
-    expect summary(old_shrinking_key)[0] == "STATUS blocked"
-    expect summary(old_shrinking_key)[2..] == [entry, "END"]
+    expect report_of(old_shrinking_key).status() == "blocked"
+    expect report_of(old_shrinking_key).without("PAIR")[2..] == [entry, "END"]
     expect finish(next_ticket(old_shrinking_key), Client()) == "PASS"
-    expect summary(old_shrinking_key)[2..] == ["RECHECK 641 none passed", "END"]
+    expect report_of(old_shrinking_key).without("PAIR")[2..] == ["RECHECK 641 none passed", "END"]
   })
-}
-
-// Runs a new campaign until it's first covered. Returns its report, without the passed pairs.
-fn cover(client: Client) -> List<Text> {
-  key = join()
-  while report_without(key, "passed")[0] != "STATUS covered" {
-    _ = finish(next_ticket(key), client)
-  }
-
-  report_without(key, "passed")
 }
 
 test "a client that doubles piece 0 has failed repeat@first, though it starts over after a cut" {
@@ -919,7 +921,9 @@ test "a client that doubles piece 0 has failed repeat@first, though it starts ov
     client = Client([:doubles_first_piece], starts_over_after: [:closed])
     expect finish(replay(join(), 417_24), client).starts_with("FAIL wrong_checksum ")
 
-    report = cover(client)
+    key = join()
+    _ = cover(key, client)
+    report = report_of(key).without("passed")
     expect report.filter(line => line.starts_with("PAIR ")) == ["PAIR repeat@first failed"]
     expect report.size == 4
     expect report[2].words().list() is ["REPRODUCTION", _, "repeat@first", _, "wrong_checksum", ..]
@@ -929,8 +933,9 @@ test "a client that doubles piece 0 has failed repeat@first, though it starts ov
 test "so has one that doubles any piece, at each stage, though it starts over after damage too" {
   set_time_limit(120s)
   with_server(() => {
-    report = cover(Client([:doubles_any_piece], starts_over_after: [:closed, :damaged]))
-    expect report.filter(line => line.starts_with("PAIR "))
+    key = join()
+    _ = cover(key, Client([:doubles_any_piece], starts_over_after: [:closed, :damaged]))
+    expect report_of(key).without("passed").filter(line => line.starts_with("PAIR "))
       == ["PAIR repeat@first failed", "PAIR repeat@middle failed", "PAIR repeat@last failed"]
   })
 }
@@ -943,8 +948,8 @@ const later_covered_key = "2f27dd968f15f5c87c51d71f4ac5f39b"
 
 test "pairs that were saved as passed among other faults stay passed, until they're followed" {
   with_data(later_data, () => {
-    expect report_without(later_covered_key, "passed") == ["STATUS covered", "END"]
-    expect report_without(follow(later_covered_key), "untested") == ["STATUS exploring", "END"]
+    expect report_of(later_covered_key).without("passed") == ["STATUS covered", "END"]
+    expect report_of(follow(later_covered_key)).without("untested") == ["STATUS exploring", "END"]
   })
 }
 
@@ -952,7 +957,7 @@ const resume_faults = "cut@resume,damage@resume,replace@resume"
 
 // Runs trials until the search ends, for a client that gives up on 556414243 and on no other.
 fn expect_real_failure_is_found(key: Str) {
-  while summary(key)[0] == "STATUS shrinking" {
+  while report_of(key).status() == "shrinking" {
     line = ask("joiner", "NEXT {key}")
     if line.starts_with("TRIAL 556414243 ") {
       give_up(key)
@@ -963,7 +968,7 @@ fn expect_real_failure_is_found(key: Str) {
     restart()
   }
 
-  expect summary(key) == [
+  expect report_of(key).without("PAIR") == [
     "STATUS exploring",
     "REPRODUCTION 556414243 {resume_faults} 556414243 gave_up the client gave up",
     "UNCONFIRMED 556 none 556414243 gave_up the client gave up",
@@ -994,12 +999,12 @@ test "after two strays, an entry is unconfirmed only once the client has passed 
     _ = recheck(key, 556414243)
     give_up(key, times: 2)
     for number in [556, 556414243] {
-      expect summary(key)[0] == "STATUS shrinking"
+      expect report_of(key).status() == "shrinking"
       line = ask("joiner", "NEXT {key}")
       expect line.starts_with("TRIAL {number} ") and finish(ticket_in(line), Client()) == "PASS"
     }
 
-    expect summary(key) == [
+    expect report_of(key).without("PAIR") == [
       "STATUS exploring",
       "UNCONFIRMED 556 none 556414243 gave_up the client gave up",
       "RECHECK 556414243 {resume_faults} unconfirmed",
