@@ -86,7 +86,7 @@ test "a fault that spoils the client's file is found, and never counted as passe
   expect_all_found([each(all_faults)])
 }
 
-test "so are several such faults in one client" (weaknesses: [Fault; 3]) {
+test "several faults that spoil one client's file are all found" (weaknesses: [Fault; 3]) {
   set_time_limit(5m)
   expect_all_found(weaknesses)
 }
@@ -359,7 +359,7 @@ test "a run that's open when a trial is added doesn't settle it, even if it's of
   expect campaign.outcomes() == [:passed]
 }
 
-test "nor does a search, at whatever point the trial is added" {
+test "a search doesn't settle a trial that's added at any point during it" {
   var campaign = Campaign()
   (added_at, is_open, passes) = (each(0..3), each(true, false), each(true, false))
   for at, number in [641131421314254, 641, 641] {

@@ -25,7 +25,7 @@ test "a fault's form is the one that its bytes show, on every file" {
   }
 }
 
-test "so it is among other faults, which may replace the file first" (
+test "a fault's form is the one that its bytes show, even after others that replace the file" (
   file: FileNumber,
   faults: [Fault; 6],
 ) {

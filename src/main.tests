@@ -580,15 +580,13 @@ test "whatever fails, a failure that the client was told of is kept" {
 }
 
 // A data folder that was written before pairs had forms, by the build that saved/0001 describes.
-const old_data = embed "old_data/"
+const data_before_forms = embed "data_before_forms/"
 
-// A covered campaign of the example client with its bug compares-only-size.
-const old_covered_key = "8e825481c886cb52a39b0eb10d5350b6"
+// The key of a covered campaign of the example client with its bug compares-only-size.
+const covered_before_forms = "8e825481c886cb52a39b0eb10d5350b6"
 
-// A campaign whose client has just given up on its first trial.
-const old_shrinking_key = "e48eda3e3043372da7b64d048a63e4d3"
-
-fn with_old_data(scene: fn()) { with_data(old_data, scene) }
+// The key of a campaign whose client has just given up on its first trial.
+const shrinking_before_forms = "e48eda3e3043372da7b64d048a63e4d3"
 
 fn with_data(files: [(Str, [u8])], scene: fn()) {
   scenarios.run(main, autostart: false, settings: ["--listen", "127.0.0.1:8090"], () => {
@@ -598,9 +596,9 @@ fn with_data(files: [(Str, [u8])], scene: fn()) {
   })
 }
 
-test "an old campaign keeps its reproductions, and has to pass its cuts and replacements again" {
+test "a campaign saved before forms keeps its reproductions, and retests cuts and replacements" {
   set_time_limit(120s)
-  with_old_data(() => {
+  with_data(data_before_forms, () => {
     wrong = "wrong_checksum the checksum isn't that of the file's latest version"
     skipped = "skipped_piece asked to resume version 2 at piece 116, but piece 110"
     reproductions: List<Text> = [
@@ -609,7 +607,7 @@ test "an old campaign keeps its reproductions, and has to pass its cuts and repl
       "REPRODUCTION 79753 replace@last 797121424313353 {skipped} hadn't been sent intact",
       "END",
     ]
-    report = report_of(old_covered_key).without("passed")
+    report = report_of(covered_before_forms).without("passed")
     expect report[11..] == reproductions
     expect report[..11] == [
       "STATUS exploring",
@@ -625,16 +623,16 @@ test "an old campaign keeps its reproductions, and has to pass its cuts and repl
       "PAIR replace@last failed",
     ]
 
-    expect cover(old_covered_key, Client()).all(verdict => verdict == "PASS")
+    expect cover(covered_before_forms, Client()).all(verdict => verdict == "PASS")
     restart()
-    later = report_of(old_covered_key).without("passed")
+    later = report_of(covered_before_forms).without("passed")
     expect later[0] == "STATUS covered" and later[4..] == reproductions
   })
 }
 
-test "a search that was saved by the old build ends with a rerun too" {
+test "a search that was saved before forms ends with a rerun" {
   set_time_limit(120s)
-  with_old_data(() => expect_stray_is_unconfirmed(old_shrinking_key))
+  with_data(data_before_forms, () => expect_stray_is_unconfirmed(shrinking_before_forms))
 }
 
 test "a blocked campaign's reproduction may pass, be unconfirmed or fail in those that follow" {
@@ -781,9 +779,9 @@ test "whatever fails, a key from FOLLOW has its whole list, and the old campaign
   })
 }
 
-test "a campaign that was saved by the old build can be followed" {
-  with_old_data(() => {
-    expect report_of(follow(old_covered_key)).without("PAIR") == [
+test "a campaign that was saved before forms can be followed" {
+  with_data(data_before_forms, () => {
+    expect report_of(follow(covered_before_forms)).without("PAIR") == [
       "STATUS rechecking",
       "RECHECK 72143 replace@resume untested",
       "RECHECK 37723 replace@first untested",
@@ -793,9 +791,9 @@ test "a campaign that was saved by the old build can be followed" {
   })
 }
 
-test "so can a search that was saved by the old build" {
-  with_old_data(() => {
-    expect report_of(follow(old_shrinking_key)).without("PAIR")
+test "a search that was saved before forms can be followed" {
+  with_data(data_before_forms, () => {
+    expect report_of(follow(shrinking_before_forms)).without("PAIR")
       == ["STATUS rechecking", "RECHECK {first_trial} {first_faults} untested", "END"]
   })
 }
@@ -904,14 +902,15 @@ test "whatever fails, a number that was accepted is listed, and asking again lis
   })
 }
 
-test "a search that was saved by the old build doesn't settle a number that's added" {
-  with_old_data(() => {
-    entry = recheck(old_shrinking_key, 641)
-    give_up(old_shrinking_key, times: 2)
-    expect report_of(old_shrinking_key).status() == "blocked"
-    expect report_of(old_shrinking_key).without("PAIR")[2..] == [entry, "END"]
-    expect finish(next_ticket(old_shrinking_key), Client()) == "PASS"
-    expect report_of(old_shrinking_key).without("PAIR")[2..] == ["RECHECK 641 none passed", "END"]
+test "a search that was saved before forms doesn't settle a number that's added" {
+  with_data(data_before_forms, () => {
+    entry = recheck(shrinking_before_forms, 641)
+    give_up(shrinking_before_forms, times: 2)
+    expect report_of(shrinking_before_forms).status() == "blocked"
+    expect report_of(shrinking_before_forms).without("PAIR")[2..] == [entry, "END"]
+    expect finish(next_ticket(shrinking_before_forms), Client()) == "PASS"
+    expect report_of(shrinking_before_forms).without("PAIR")[2..]
+      == ["RECHECK 641 none passed", "END"]
   })
 }
 
@@ -930,7 +929,7 @@ test "a client that doubles piece 0 has failed repeat@first, though it starts ov
   })
 }
 
-test "so has one that doubles any piece, at each stage, though it starts over after damage too" {
+test "a client that doubles any piece fails each such pair, though it starts over after damage" {
   set_time_limit(120s)
   with_server(() => {
     key = join()
@@ -940,16 +939,18 @@ test "so has one that doubles any piece, at each stage, though it starts over af
   })
 }
 
-// A data folder that was written by the build that saved/0005 describes.
-const later_data = embed "later_data/"
+// A data folder that was written before a form had to be passed alone, by the build that saved/0005
+// describes.
+const data_before_lone_passes = embed "data_before_lone_passes/"
 
-// A campaign that was covered by twelve trials of six faults each.
-const later_covered_key = "2f27dd968f15f5c87c51d71f4ac5f39b"
+// The key of a campaign that was covered by twelve trials of six faults each.
+const covered_before_lone_passes = "2f27dd968f15f5c87c51d71f4ac5f39b"
 
 test "pairs that were saved as passed among other faults stay passed, until they're followed" {
-  with_data(later_data, () => {
-    expect report_of(later_covered_key).without("passed") == ["STATUS covered", "END"]
-    expect report_of(follow(later_covered_key)).without("untested") == ["STATUS exploring", "END"]
+  with_data(data_before_lone_passes, () => {
+    expect report_of(covered_before_lone_passes).without("passed") == ["STATUS covered", "END"]
+    expect report_of(follow(covered_before_lone_passes)).without("untested")
+      == ["STATUS exploring", "END"]
   })
 }
 
@@ -986,11 +987,14 @@ test "a stray failure during a search doesn't hide the real one that started it"
   })
 }
 
-// A campaign whose client has given up on the entry 556414243, and then on 556.
-const later_shrinking_key = "d561f4559f2ddf59729f1ee6a00e9d2d"
+// The key of a campaign whose client has given up on the entry 556414243, and then on 556.
+const shrinking_before_lone_passes = "d561f4559f2ddf59729f1ee6a00e9d2d"
 
-test "nor does one in a search that was saved by an earlier build" {
-  with_data(later_data, () => expect_real_failure_is_found(later_shrinking_key))
+test "a stray failure doesn't hide the real one in a search that was saved before lone passes" {
+  with_data(
+    data_before_lone_passes,
+    () => expect_real_failure_is_found(shrinking_before_lone_passes),
+  )
 }
 
 test "after two strays, an entry is unconfirmed only once the client has passed it" {
@@ -1034,7 +1038,7 @@ test "a JOIN or a FOLLOW that gets ERR busy uses none of the address's limit" {
   })
 }
 
-test "nor do those that are waiting to be saved keep out the ones that come with them" {
+test "JOINs whose saves fail don't get those that come with them refused as too_many" {
   set_time_limit(120s)
   with_server(() => {
     _ = ask_many("JOIN", 198)

@@ -182,7 +182,7 @@ test "a client that fails on just one form has failed its pair when it's first c
 
 // Starting over after a later fault drops the harm. Doing so after an earlier one can leave the
 // client with no pieces to spoil. This client's weakness is hidden by any other fault at all.
-test "so has one that fails on that form only when it comes alone" {
+test "a client that fails on a form only when it comes alone has failed its pair once it's covered" {
   set_time_limit(5m)
   weakness = each(all_faults.flat_map(fault => sightings_of(fault)))
   var partner = Partner {}
@@ -235,7 +235,7 @@ test "however erratic the client, its report agrees with its verdicts" (passes: 
   for has_passed in passes { partner.take_turn(_ => has_passed) }
 }
 
-test "so does that of a campaign with a list, whose entries turn up in one another's searches" (
+test "a report agrees with its verdicts when the entries turn up in one another's searches" (
   passes: [Bool; 16],
 ) {
   set_time_limit(5m)
@@ -249,7 +249,7 @@ const addable: List<Int> = [641, 641_54, 641_22_54, 641131421314254]
 // Most choices are past the end of `addable` and add nothing, so that new trials get turns too.
 type Choice = Int where 0 <= it < 16
 
-test "and that of a campaign whose client adds trials between its runs and during them" (
+test "a report agrees with its verdicts when trials are added between runs and during them" (
   turns: [(Choice, Choice, Bool); 12],
 ) {
   set_time_limit(5m)

@@ -102,7 +102,7 @@ test "asking a full campaign for a trial counts as use" {
   expect state.campaign("key") == Campaign()
 }
 
-test "so does a FOLLOW whose list would be too long" {
+test "a FOLLOW whose list would be too long counts as use" {
   var state = State {}, later = Moment.epoch() + 480h
   list = List.filled_by(200, at => numbered((700 + at) * 100 + 54))
   state.join("key", Moment.epoch(), list)
