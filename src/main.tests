@@ -3,118 +3,27 @@ import codec
 import tasks
 import server/scenarios {
   checkpoint, close, count_writes_containing, day, move_clock, power_loss, send_sigterm,
-  set_disk_fault, start, wait, write_bytes, write_bytes_until,
+  set_disk_fault, start, wait, write_bytes,
 }
 import ./clients { Client, Trouble }
+import ./scenes/steps {
+  ask, ask_many, cover, finish, first_faults, first_trial, follow, give_up, has_campaign, join,
+  next_ticket, recheck, replay, report_of, requests_with, restart, take_step, ticket_in,
+}
 
 with scenarios
 
-fn with_server(scene: fn()) {
+pub fn with_server(scene: fn()) {
   scenarios.run(main, settings: ["--listen", "127.0.0.1:8090"], scene)
 }
 
-fn restart() {
-  power_loss()
-  start([])
-  for connection in ["joiner", "reader"] { close(connection) }
-}
-
-// Sends a request on the named connection, which stays open, and returns the reply as text.
-fn ask(connection: Str, request: Str) -> Text {
-  write_bytes(connection, "{request}\n", 10s).bytes().utf8_lossy().trim_end()
-}
-
-// Sends the request this many times at once, and returns the replies.
-fn ask_many(request: Str, times: Size) -> List<Text> {
-  replies = write_bytes_until(
-    "greedy",
-    "{request}\n".repeat(times),
-    10s,
-    it => it.bytes().count(byte => byte == '\n') == times,
-  )
-  replies.bytes().utf8_lossy().lines().map(line => copy line)
-}
-
-fn join() -> Text {
-  ask("joiner", "JOIN").strip_prefix("KEY ") else panic("no key was given")
-}
-
-fn follow(key: Str) -> Text {
-  ask("joiner", "FOLLOW {key}").strip_prefix("KEY ") else panic("no key was given")
-}
-
-fn recheck(key: Str, number: Int) -> Text { ask("joiner", "RECHECK {key} {number}") }
-
-fn ticket_in(trial_line: Str) -> Text {
-  ["TRIAL", _, ticket] = trial_line.words().list() else panic("not a trial: {trial_line}")
-  ticket
-}
-
-fn next_ticket(key: Str) -> Text { ticket_in(ask("joiner", "NEXT {key}")) }
-
-fn replay(key: Str, number: Int) -> Text { ticket_in(ask("joiner", "REPLAY {key} {number}")) }
-
-// Makes the client's next request on a new connection. Returns the verdict, if that's the answer.
-fn take_step(edit client: Client, ticket: Str, connection: Str = "client") -> Text? {
-  request = if client.has_quit {
-    "GIVEUP {ticket}"
-  } else if client.is_done() {
-    "DONE {ticket} {codec.hex(client.checksum())}"
-  } else if client.resumes and client.version is some(version) {
-    "GET {ticket} {version} {client.pieces.size}"
-  } else {
-    "GET {ticket}"
-  }
-
-  reply = write_bytes(connection, "{request}\n", 10s).bytes()
-  close(connection)
-  if reply.starts_with("PASS") or reply.starts_with("FAIL") { return reply.utf8_lossy().trim_end() }
-  if not reply.starts_with("ERR busy") { client.receive(reply) }
-  none
-}
-
-fn finish(ticket: Str, take client: Client, connection: Str = "client") -> Text {
-  for _ in 0..20 {
-    if take_step(edit client, ticket, connection) is some(verdict) { return verdict }
-  }
-
-  panic("the trial didn't end")
-}
-
-fn give_up(key: Str, times: Int = 1) {
-  for _ in 0..times {
-    expect ask("client", "GIVEUP {next_ticket(key)}").starts_with("FAIL")
-  }
-}
-
-data Report { lines: List<Text> }
-
-// Returns none if no campaign has this key.
-fn find_report(key: Str) -> Report? {
-  reply = ask("reader", "REPORT {key}")
-  if reply == "ERR unknown_key" { return none }
-  if not reply.starts_with("STATUS ") { panic("not a report: {reply}") }
-  Report { lines: reply.lines().map(line => copy line) }
-}
-
-fn has_campaign(key: Str) -> Bool { find_report(key) is not none }
-
-fn report_of(key: Str) -> Report { find_report(key) else panic("the key is unknown") }
-
-fn Report.status(self) -> Text { @lines[0].trim_prefix("STATUS ") }
-
-fn Report.has(self, word: Str) -> Bool { @lines.any(line => line.words().has(word)) }
-
-// The lines that don't have this word, which is a heading such as PAIR or a result such as passed.
-fn Report.without(self, word: Str) -> List<Text> {
-  @lines.filter(line => not line.words().has(word))
-}
-
-// Runs trials until the campaign is first covered, and returns their verdicts.
-fn cover(key: Str, client: Client) -> List<Text> {
-  var verdicts = List<Text>()
-  while report_of(key).status() != "covered" { verdicts.push(finish(next_ticket(key), client)) }
-  verdicts
+// Starts the server on a data folder that has these files.
+pub fn with_data(files: [(Str, [u8])], scene: fn()) {
+  scenarios.run(main, autostart: false, settings: ["--listen", "127.0.0.1:8090"], () => {
+    for (name, contents) in files { scenarios.write_file("data/{name}", contents) }
+    start([])
+    scene()
+  })
 }
 
 test "each campaign gets its own key, which is never written to disk" {
@@ -260,21 +169,6 @@ test "a request that's refused doesn't count against the client" {
     set_disk_fault(:ok)
     expect finish(ticket, Client()) == "PASS"
   })
-}
-
-// Every request that takes a key, for a campaign whose first run is the current one.
-fn requests_with(key: Str) -> List<Text> {
-  [
-    "REPORT {key}",
-    "NEXT {key}",
-    "GET {key}.1",
-    "GET {key}.1 9 9",
-    "DONE {key}.1 {"0".repeat(64)}",
-    "GIVEUP {key}.1",
-    "REPLAY {key} 819",
-    "FOLLOW {key}",
-    "RECHECK {key} 417",
-  ]
 }
 
 test "a key that's nearly right opens nothing, and disturbs nothing" {
@@ -431,9 +325,6 @@ test "a failure is reported once it has been shrunk, even across power failures"
   })
 }
 
-const first_trial = 641131421314254
-const first_faults = "replace@opening,repeat@opening,cut@first,cut@middle,damage@resume,repeat@last"
-
 // Plays out the search that follows one stray GIVEUP on a campaign's first trial, and then the
 // rest.
 fn expect_stray_is_unconfirmed(key: Str) {
@@ -491,19 +382,6 @@ test "a client that fails twice with no faults is blocked, for the second reason
     expect ask("client", "DONE {next_ticket(key)} {"0".repeat(64)}") == "FAIL {reason}"
     expect report_of(key).without("untested")
       == ["STATUS blocked", "REPRODUCTION 641 none 641131421314254 {reason}", "END"]
-  })
-}
-
-test "an address that starts too many campaigns has to wait, but can use those that it has" {
-  with_server(() => {
-    key = join()
-    replies = write_bytes_until("greedy", "JOIN\n".repeat(200), 10s, it => it.contains("ERR"))
-    lines = replies.bytes().utf8_lossy().lines().map(line => copy line)
-    expect lines.size == 200 and lines.find("ERR too_many") == 199
-    expect finish(replay(key, 819), Client()) == "PASS"
-
-    wait(2m)
-    expect ask("patient", "JOIN").starts_with("KEY")
   })
 }
 
@@ -587,14 +465,6 @@ const covered_before_forms = "8e825481c886cb52a39b0eb10d5350b6"
 
 // The key of a campaign whose client has just given up on its first trial.
 const shrinking_before_forms = "e48eda3e3043372da7b64d048a63e4d3"
-
-fn with_data(files: [(Str, [u8])], scene: fn()) {
-  scenarios.run(main, autostart: false, settings: ["--listen", "127.0.0.1:8090"], () => {
-    for (name, contents) in files { scenarios.write_file("data/{name}", contents) }
-    start([])
-    scene()
-  })
-}
 
 test "a campaign saved before forms keeps its reproductions, and retests cuts and replacements" {
   set_time_limit(120s)
@@ -695,19 +565,6 @@ test "following a campaign that has had no trial is like joining" {
     expect report_of(key) == report_of(earlier)
       and report_of(key).without("PAIR") == ["STATUS exploring", "END"]
     expect ask("joiner", "NEXT {key}") == "TRIAL {first_trial} {key}.1"
-  })
-}
-
-test "FOLLOW shares the limit on JOIN, and an unknown key uses none of it" {
-  with_server(() => {
-    (key, unknown) = (join(), "0".repeat(32))
-    expect ask_many("FOLLOW {unknown}", 300) == List<Text>.filled(300, "ERR unknown_key")
-
-    replies = ask_many("FOLLOW {key}", 199)
-    expect replies.all(it => it.starts_with("KEY ")) and Set.of(replies).size == 199
-    expect ask("greedy", "FOLLOW {key}") == "ERR too_many"
-    expect ask("greedy", "JOIN") == "ERR too_many"
-    expect ask("greedy", "FOLLOW {unknown}") == "ERR unknown_key"
   })
 }
 
@@ -1014,79 +871,5 @@ test "after two strays, an entry is unconfirmed only once the client has passed 
       "RECHECK 556414243 {resume_faults} unconfirmed",
       "END",
     ]
-  })
-}
-
-// The address has started one campaign, and may start the rest of its 200 but no more.
-fn expect_limit_is_unspent() {
-  expect ask_many("JOIN", 199).all(reply => reply.starts_with("KEY "))
-  expect ask("greedy", "JOIN") == "ERR too_many"
-}
-
-test "a JOIN or a FOLLOW that gets ERR busy uses none of the address's limit" {
-  set_time_limit(120s)
-  with_server(() => {
-    key = join()
-    set_disk_fault(:full)
-    for request in List<Text>.filled(300, "JOIN") + List.filled(100, "FOLLOW {key}") {
-      expect write_bytes("unlucky", "{request}\n", 100ms).bytes() == "ERR busy\n"
-      close("unlucky")
-    }
-
-    set_disk_fault(:ok)
-    expect_limit_is_unspent()
-  })
-}
-
-test "JOINs whose saves fail don't get those that come with them refused as too_many" {
-  set_time_limit(120s)
-  with_server(() => {
-    _ = ask_many("JOIN", 198)
-    set_disk_fault(:full)
-    replies = simulate(only: [], () => tasks.map_index(4, i => ask("client-{i}", "JOIN")))
-    expect replies == List<Text>.filled(4, "ERR busy")
-  })
-}
-
-test "JOINs that come together get just as many keys as the address has left" {
-  set_time_limit(120s)
-  with_server(() => {
-    _ = ask_many("JOIN", 198)
-    replies = simulate(only: [], () => tasks.map_index(4, i => ask("client-{i}", "JOIN")))
-    expect replies.count(it => it.starts_with("KEY ")) == 2
-    expect replies.count(it => it == "ERR too_many") == 2
-  })
-}
-
-type Start = join | follow | follow_unknown
-
-test "whichever requests fail, an address gets 200 keys in all" (steps: [(Start, Bool); 8]) {
-  set_time_limit(5m)
-  with_server(() => {
-    key = join()
-    var keys = 1
-    for (step, can_save) in steps {
-      set_disk_fault(if can_save { :ok } else { :full }, optional: true)
-      request: Text = match step {
-        :join => "JOIN"
-        :follow => "FOLLOW {key}"
-        :follow_unknown => "FOLLOW {"0".repeat(32)}"
-      }
-
-      if write_bytes("client", "{request}\n", 1s).bytes().starts_with("KEY ") { keys += 1 }
-      close("client")
-    }
-
-    set_disk_fault(:ok)
-    expect keys + ask_many("JOIN", 200).count(reply => reply.starts_with("KEY ")) == 200
-  })
-}
-
-test "JOINs that come together don't wait for one another's saves while the address has room" {
-  with_server(() => {
-    _ = join()
-    set_disk_fault(:slow(1s))
-    replies = tasks.map_index(20, i => ask("client-{i}", "JOIN"))
-    expect replies.all(reply => reply.starts_with("KEY "))
   })
 }
