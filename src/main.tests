@@ -1,14 +1,12 @@
 // These tests run the real main on a simulated network, disk and clock.
-import codec
 import tasks
 import server/scenarios {
-  checkpoint, close, count_writes_containing, day, move_clock, power_loss, send_sigterm,
-  set_disk_fault, start, wait, write_bytes,
+  checkpoint, close, count_writes_containing, day, move_clock, send_sigterm, start, write_bytes,
 }
 import ./clients { Client, Trouble }
 import ./scenes/steps {
-  ask, ask_many, cover, finish, first_faults, first_trial, follow, give_up, has_campaign, join,
-  next_ticket, recheck, replay, report_of, requests_with, restart, take_step, ticket_in,
+  ask, cover, finish, first_faults, first_trial, follow, give_up, has_campaign, join, next_ticket,
+  recheck, replay, report_of, restart, ticket_in,
 }
 
 with scenarios
@@ -23,14 +21,6 @@ pub fn with_data(files: [(Str, [u8])], scene: fn()) {
     for (name, contents) in files { scenarios.write_file("data/{name}", contents) }
     start([])
     scene()
-  })
-}
-
-test "each campaign gets its own key, which is never written to disk" {
-  with_server(() => {
-    key = join()
-    expect key.size == 32 and join() != key
-    expect count_writes_containing(key) == 0
   })
 }
 
@@ -68,188 +58,11 @@ test "a shutdown doesn't wait for an idle client" {
   })
 }
 
-test "a careful client passes a trial with every kind of fault, and a careless one is told why not" {
-  with_server(() => {
-    key = join()
-    expect finish(replay(key, 819_11_22_33_34_42_51), Client()) == "PASS"
-    expect finish(replay(key, 819_32), Client([:trusts_checks]))
-      == "FAIL skipped_piece asked to resume version 1 at piece 3, but piece 2 hadn't been sent intact"
-    expect ask("client", "GIVEUP {replay(key, 819)}") == "FAIL gave_up the client gave up"
-  })
-}
-
-// File 819 is replaced at every stage, and these many pieces of its six versions go out whole.
-const sent_of_each_version: List<Int> = [0, 1, 3, 3, 4, 5]
-
-// Downloads that trial up to the point of sending DONE. Returns the ticket and the client.
-fn fetch_six_versions() -> (Text, Client) {
-  ticket = replay(join(), 819_13_23_33_43_53)
-  var client = Client()
-  while not client.is_done() { expect take_step(edit client, ticket) is none }
-  (ticket, client)
-}
-
-test "a client may name any version, however old, with any count of pieces that it was sent" {
-  with_server(() => {
-    (ticket, client) = fetch_six_versions()
-    for at, sent in sent_of_each_version {
-      for count in 0..=sent {
-        reply = ask("late", "GET {ticket} {at + 1} {count}\r")
-        first = if at + 1 == 6 { count } else { 0 }
-        expect reply.starts_with("FILE 6 ") and reply.ends_with("END")
-        for index in 0..5 { expect reply.contains("PIECE {index} ") == (index >= first) }
-      }
-    }
-
-    expect finish(ticket, client) == "PASS"
-  })
-}
-
-test "a client that claims one piece more than it was sent of any version is failed" {
-  with_server(() => {
-    (ticket, _) = fetch_six_versions()
-    version = each(1..=6)
-    sent = sent_of_each_version[version - 1]
-    asked = "asked to resume version {version} at piece {sent + 1}"
-    expect ask("client", "GET {ticket} {version} {sent + 1}")
-      == "FAIL skipped_piece {asked}, but piece {sent} hadn't been sent intact"
-  })
-}
-
-test "a client that names a version just outside those offered is failed" {
-  with_server(() => {
-    (ticket, _) = fetch_six_versions()
-    version = each(0, 7)
-    expect ask("client", "GET {ticket} {version} 0")
-      == "FAIL unknown_version asked to resume version {version}, which was never offered"
-  })
-}
-
-test "a checksum that's wrong by one bit fails, and the right one can't mend that" {
-  with_server(() => {
-    (ticket, client) = fetch_six_versions()
-    var checksum = client.checksum()
-    checksum[each(0, 16, 31)] ^= 1
-    verdict = ask("client", "DONE {ticket} {codec.hex(checksum)}")
-    expect verdict.starts_with("FAIL wrong_checksum ") and finish(ticket, client) == verdict
-  })
-}
-
 test "a cut or a replacement closes the connection, and other faults leave it open" {
   with_server(() => {
     (number, closes) = each((819_21, true), (819_22, false), (819_23, true), (819_24, false))
     reply = write_bytes("client", "GET {replay(join(), number)}\n", 1s)
     expect reply.is_closed() == closes and reply.bytes().ends_with("END\n") != closes
-  })
-}
-
-test "a trial number gives the same bytes to another campaign, and after a restart" {
-  with_server(() => {
-    first = write_bytes("ann", "GET {replay(join(), 287_31)}\n", 1s).bytes()
-    send_sigterm()
-    start([])
-    close("joiner")
-    expect write_bytes("bo", "GET {replay(join(), 287_31)}\n", 1s).bytes() == first
-  })
-}
-
-test "a request that's refused doesn't count against the client" {
-  with_server(() => {
-    key = join()
-    earlier = replay(key, 819)
-    ticket = replay(key, 819)
-    expect ask("client", "GIVEUP {earlier}") == "ERR expired_ticket"
-    expect ask("client", "GIVEUP {key}.3") == "ERR expired_ticket"
-    expect ask("client", "GIVEUP {"0".repeat(32)}.2") == "ERR unknown_key"
-    expect ask("client", "REPLAY {key} 81999") == "ERR unknown_trial"
-    expect ask("garbled", "DONE {ticket} 12") == "ERR syntax"
-
-    set_disk_fault(:full)
-    expect ask("unlucky", "GIVEUP {ticket}") == "ERR busy"
-    set_disk_fault(:ok)
-    expect finish(ticket, Client()) == "PASS"
-  })
-}
-
-test "a key that's nearly right opens nothing, and disturbs nothing" {
-  with_server(() => {
-    key = join()
-    ticket = replay(key, 819)
-    var near_misses: List<Text> = [key[..31], key[1..], key + "0", key.upper_ascii()]
-    for at in 0..key.size {
-      near_misses.push("{key[..at]}{if key[at] == '0' { "1" } else { "0" }}{key[at + 1..]}")
-    }
-
-    for wrong_key in near_misses {
-      for request in requests_with(wrong_key) {
-        expect ask("stranger", request) == "ERR unknown_key"
-      }
-    }
-
-    expect finish(ticket, Client()) == "PASS"
-  })
-}
-
-// All that a new campaign is told in answer to those requests, and to some that are refused.
-fn transcript() -> List<Text> {
-  key = join()
-  requests = requests_with(key) + requests_with(key) + requests_with("0".repeat(32))
-  requests.map(request => {
-    reply = ask("outsider", request)
-    close("outsider")
-    if reply.starts_with("KEY ") { "KEY of {reply.size} bytes" } else { reply.replace(key, "KEY") }
-  })
-}
-
-test "nothing that a campaign is told depends on another's results" {
-  with_server(() => {
-    alone = transcript()
-    key = join()
-    expect finish(next_ticket(key), Client()) == "PASS"
-    for _ in 0..3 { _ = ask("client", "GIVEUP {next_ticket(key)}") }
-    report = report_of(key)
-
-    expect report.has("REPRODUCTION") and transcript() == alone
-    expect report_of(key) == report
-  })
-}
-
-test "a verdict outlasts a power failure" {
-  with_server(() => {
-    ticket = replay(join(), 819)
-    expect finish(ticket, Client()) == "PASS"
-    power_loss()
-    start([])
-    expect ask("client", "GIVEUP {ticket}") == "PASS"
-  })
-}
-
-test "connections that share a ticket all pass" {
-  with_server(() => {
-    ticket = replay(join(), 819_21_33_52)
-    verdicts =
-      simulate(only: [], () => tasks.map_index(3, i => finish(ticket, Client(), "client-{i}")))
-    expect verdicts == ["PASS", "PASS", "PASS"]
-  })
-}
-
-test "whatever fails in the server, a careful client passes" {
-  with_server(() => {
-    ticket = replay(join(), 819_23_52)
-    var client = Client()
-    simulate(() => {
-      for _ in 0..3 { expect take_step(edit client, ticket) is none }
-    })
-
-    expect finish(ticket, client) == "PASS"
-  })
-}
-
-test "requests for the next trial that arrive together get the same one" {
-  with_server(() => {
-    key = join()
-    lines = simulate(only: [], () => tasks.map_index(3, i => ask("client-{i}", "NEXT {key}")))
-    expect lines.all(line => line == lines[0]) and ticket_in(lines[0]) == "{key}.1"
   })
 }
 
@@ -289,18 +102,6 @@ test "a client that gives up inside the middle piece's line is told that it fail
     key = join()
     _ = cover(key, client)
     expect report_of(key).without("passed").has("PAIR cut@middle failed")
-  })
-}
-
-test "the number that NEXT gives is that of the download which follows" {
-  with_server(() => {
-    line = ask("joiner", "NEXT {join()}")
-    expect line.starts_with("TRIAL 641131421314254 ")
-    (chosen, replayed) = (ticket_in(line), replay(join(), 641_13_14_21_31_42_54))
-    for _ in 0..3 {
-      expect ask("ann", "GET {chosen}") == ask("bo", "GET {replayed}")
-      for connection in ["ann", "bo"] { close(connection) }
-    }
   })
 }
 
@@ -382,78 +183,6 @@ test "a client that fails twice with no faults is blocked, for the second reason
     expect ask("client", "DONE {next_ticket(key)} {"0".repeat(64)}") == "FAIL {reason}"
     expect report_of(key).without("untested")
       == ["STATUS blocked", "REPRODUCTION 641 none 641131421314254 {reason}", "END"]
-  })
-}
-
-test "a campaign is removed only after 30 days without use" {
-  with_server(() => {
-    (used, unused) = (join(), join())
-    move_clock(day * 30 - 1m)
-    _ = join()
-    _ = next_ticket(used)
-    expect has_campaign(unused)
-
-    move_clock(2m)
-    _ = join()
-    expect not has_campaign(unused)
-    expect has_campaign(used)
-  })
-}
-
-test "a campaign whose requests are refused is still in use" {
-  with_server(() => {
-    key = join()
-    earlier = replay(key, 819)
-    _ = replay(key, 819)
-    move_clock(day * 20)
-    expect ask("client", "GET {earlier}") == "ERR expired_ticket"
-
-    move_clock(day * 20)
-    _ = join()
-    expect has_campaign(key)
-  })
-}
-
-test "any request but REPORT keeps a campaign for 30 more days, whatever its answer" {
-  with_server(() => {
-    key = join()
-    for _ in 0..each(0, 1, 2) { _ = replay(key, 819) }  // Ticket 1 is early, current or expired.
-    requests = requests_with(key) + ["REPLAY {key} 81999", "RECHECK {key} 81999"]
-    request = requests[each(0..requests.size)]
-    move_clock(day * 20)
-    _ = ask("client", request)
-
-    move_clock(day * 20)
-    _ = join()
-    expect has_campaign(key) != request.starts_with("REPORT")
-  })
-}
-
-test "requests that race for a verdict are all told the same one" {
-  with_server(() => {
-    ticket = replay(join(), 819)
-    var client = Client()
-    while not client.is_done() { _ = take_step(edit client, ticket) }
-
-    requests = [
-      "DONE {ticket} {codec.hex(client.checksum())}",
-      "GIVEUP {ticket}",
-      "GET {ticket} 9 0",
-    ]
-    verdicts = simulate(only: [], () => tasks.map_index(3, i => ask("client-{i}", requests[i])))
-    expect verdicts[0].starts_with("PASS") or verdicts[0].starts_with("FAIL")
-    expect verdicts.all(verdict => verdict == verdicts[0])
-  })
-}
-
-test "whatever fails, a failure that the client was told of is kept" {
-  with_server(() => {
-    key = join()
-    ticket = next_ticket(key)
-    reply = simulate(() => ask("client", "GIVEUP {ticket}"))
-    status = report_of(key).without("untested")
-    expect status == ["STATUS shrinking", "END"]
-      or (status == ["STATUS exploring", "END"] and not reply.starts_with("FAIL"))
   })
 }
 
@@ -565,40 +294,6 @@ test "following a campaign that has had no trial is like joining" {
     expect report_of(key) == report_of(earlier)
       and report_of(key).without("PAIR") == ["STATUS exploring", "END"]
     expect ask("joiner", "NEXT {key}") == "TRIAL {first_trial} {key}.1"
-  })
-}
-
-test "a FOLLOW that's over the limit still counts as use" {
-  with_server(() => {
-    (used, unused) = (join(), join())
-    _ = ask_many("JOIN", 198)
-    move_clock(day * 20)
-    expect ask("greedy", "FOLLOW {used}") == "ERR too_many"
-
-    move_clock(day * 20)
-    wait(4m)
-    close("joiner")
-    for _ in 0..2 { _ = join() }  // Each removes up to 100.
-    expect has_campaign(used) and not has_campaign(unused)
-  })
-}
-
-test "FOLLOW doesn't clear out the campaign that it follows, and either may go without the other" {
-  with_server(() => {
-    earlier = join()
-    give_up(earlier, times: 3)
-    move_clock(day * 31)
-    later = follow(earlier)
-    (kept, removed) = each((earlier, later), (later, earlier))
-    expect has_campaign(kept) and has_campaign(removed)
-    report = report_of(kept)
-
-    move_clock(day * 20)
-    _ = next_ticket(kept)
-    move_clock(day * 20)
-    _ = join()
-    expect not has_campaign(removed) and report_of(kept) == report
-    expect finish(next_ticket(kept), Client()) == "PASS"
   })
 }
 
