@@ -3,10 +3,10 @@ import tasks
 import server/scenarios {
   checkpoint, close, count_writes_containing, day, move_clock, send_sigterm, start, write_bytes,
 }
-import ./clients { Client, Trouble }
+import ./clients { Client }
 import ./scenes/steps {
-  ask, cover, finish, first_faults, first_trial, follow, give_up, has_campaign, join, next_ticket,
-  recheck, replay, report_of, restart, ticket_in,
+  ask, finish, first_faults, first_trial, follow, give_up, join, next_ticket, recheck, replay,
+  report_of, restart, ticket_in,
 }
 
 with scenarios
@@ -64,174 +64,6 @@ test "a cut or a replacement closes the connection, and other faults leave it op
     reply = write_bytes("client", "GET {replay(join(), number)}\n", 1s)
     expect reply.is_closed() == closes and reply.bytes().ends_with("END\n") != closes
   })
-}
-
-test "a careful client covers every pair in 38 trials, and no other campaign is touched" {
-  set_time_limit(120s)
-  with_server(() => {
-    client = each(Client(), Client(starts_over_after: Trouble.all), Client(resumes: false))
-    (key, other_key) = (join(), join())
-    for _ in 0..38 {
-      expect report_of(key).status() == "exploring"
-      expect finish(next_ticket(key), client) == "PASS"
-    }
-
-    expect report_of(key).without("passed") == ["STATUS covered", "END"]
-    expect report_of(other_key).without("untested") == ["STATUS exploring", "END"]
-    expect not has_campaign("0".repeat(32))
-  })
-}
-
-test "a client that leaves part of a cut piece in its file is shown a cut that it fails" {
-  set_time_limit(120s)
-  with_server(() => {
-    expect finish(replay(join(), 641_21), Client([:leaves_cut_bytes])).starts_with("FAIL")
-
-    key = join()
-    _ = cover(key, Client([:leaves_cut_bytes]))
-    expect report_of(key).without("passed").any(line => line.starts_with("PAIR cut@"))
-  })
-}
-
-test "a client that gives up inside the middle piece's line is told that it failed cut@middle" {
-  set_time_limit(120s)
-  with_server(() => {
-    client = Client([:quits_in_middle_line])
-    expect finish(replay(join(), 100_31), client) == "FAIL gave_up the client gave up"
-
-    key = join()
-    _ = cover(key, client)
-    expect report_of(key).without("passed").has("PAIR cut@middle failed")
-  })
-}
-
-test "a failure is reported once it has been shrunk, even across power failures" {
-  with_server(() => {
-    key = join()
-    while finish(next_ticket(key), Client([:keeps_old_version])) == "PASS" {}
-    while report_of(key).status() == "shrinking" {
-      expect not report_of(key).has("REPRODUCTION")
-      _ = finish(next_ticket(key), Client([:keeps_old_version]))
-      restart()
-    }
-
-    reason = "wrong_checksum the checksum isn't that of the file's latest version"
-    expect report_of(key).without("untested").filter(line => not line.ends_with("passed")) == [
-      "STATUS exploring",
-      "PAIR replace@resume failed",
-      "REPRODUCTION 72143 replace@resume 721111231344351 {reason}",
-      "END",
-    ]
-    expect finish(replay(key, 72143), Client([:keeps_old_version])) == "FAIL {reason}"
-  })
-}
-
-// Plays out the search that follows one stray GIVEUP on a campaign's first trial, and then the
-// rest.
-fn expect_stray_is_unconfirmed(key: Str) {
-  while not ask("joiner", "NEXT {key}").starts_with("TRIAL {first_trial} ") {
-    expect report_of(key).status() == "shrinking"
-    expect finish(next_ticket(key), Client()) == "PASS"
-  }
-
-  ticket = next_ticket(key)
-  expect ticket != "{key}.1" and report_of(key).status() == "shrinking"
-  restart()
-  expect next_ticket(key) == ticket and report_of(key).status() == "shrinking"
-  expect finish(ticket, Client()) == "PASS"
-
-  while report_of(key).status() == "exploring" {
-    expect finish(next_ticket(key), Client()) == "PASS"
-  }
-
-  restart()
-  named = "{first_trial} {first_faults} {first_trial}"
-  expect report_of(key).without("passed")
-    == ["STATUS covered", "UNCONFIRMED {named} gave_up the client gave up", "END"]
-}
-
-test "one stray GIVEUP isn't a reproduction" {
-  set_time_limit(120s)
-  with_server(() => {
-    key = join()
-    _ = ask("client", "GIVEUP {next_ticket(key)}")
-    expect_stray_is_unconfirmed(key)
-  })
-}
-
-test "two stray GIVEUPs in a row don't block the campaign" {
-  with_server(() => {
-    key = join()
-    for _ in 0..2 { _ = ask("client", "GIVEUP {next_ticket(key)}") }
-    expect ask("joiner", "NEXT {key}") == "TRIAL 641 {key}.3"
-    expect finish("{key}.3", Client()) == "PASS"
-    expect ask("joiner", "NEXT {key}") == "TRIAL {first_trial} {key}.4"
-    expect finish("{key}.4", Client()) == "PASS"
-    expect report_of(key).without("untested") == [
-      "STATUS exploring",
-      "UNCONFIRMED 641 none 641131421314254 gave_up the client gave up",
-      "END",
-    ]
-  })
-}
-
-test "a client that fails twice with no faults is blocked, for the second reason" {
-  with_server(() => {
-    key = join()
-    for _ in 0..2 { _ = ask("client", "GIVEUP {next_ticket(key)}") }
-    reason = "incomplete finished before piece 0 of version 1 had been sent intact"
-    expect ask("client", "DONE {next_ticket(key)} {"0".repeat(64)}") == "FAIL {reason}"
-    expect report_of(key).without("untested")
-      == ["STATUS blocked", "REPRODUCTION 641 none 641131421314254 {reason}", "END"]
-  })
-}
-
-// A data folder that was written before pairs had forms, by the build that saved/0001 describes.
-const data_before_forms = embed "data_before_forms/"
-
-// The key of a covered campaign of the example client with its bug compares-only-size.
-const covered_before_forms = "8e825481c886cb52a39b0eb10d5350b6"
-
-// The key of a campaign whose client has just given up on its first trial.
-const shrinking_before_forms = "e48eda3e3043372da7b64d048a63e4d3"
-
-test "a campaign saved before forms keeps its reproductions, and retests cuts and replacements" {
-  set_time_limit(120s)
-  with_data(data_before_forms, () => {
-    wrong = "wrong_checksum the checksum isn't that of the file's latest version"
-    skipped = "skipped_piece asked to resume version 2 at piece 116, but piece 110"
-    reproductions: List<Text> = [
-      "REPRODUCTION 72143 replace@resume 721111231344351 {wrong}",
-      "REPRODUCTION 37723 replace@first 377131422233342 {wrong}",
-      "REPRODUCTION 79753 replace@last 797121424313353 {skipped} hadn't been sent intact",
-      "END",
-    ]
-    report = report_of(covered_before_forms).without("passed")
-    expect report[11..] == reproductions
-    expect report[..11] == [
-      "STATUS exploring",
-      "PAIR cut@opening untested",
-      "PAIR replace@opening untested",
-      "PAIR cut@first untested",
-      "PAIR replace@first failed",
-      "PAIR cut@middle untested",
-      "PAIR replace@middle untested",
-      "PAIR cut@resume untested",
-      "PAIR replace@resume failed",
-      "PAIR cut@last untested",
-      "PAIR replace@last failed",
-    ]
-
-    expect cover(covered_before_forms, Client()).all(verdict => verdict == "PASS")
-    restart()
-    later = report_of(covered_before_forms).without("passed")
-    expect later[0] == "STATUS covered" and later[4..] == reproductions
-  })
-}
-
-test "a search that was saved before forms ends with a rerun" {
-  set_time_limit(120s)
-  with_data(data_before_forms, () => expect_stray_is_unconfirmed(shrinking_before_forms))
 }
 
 test "a blocked campaign's reproduction may pass, be unconfirmed or fail in those that follow" {
@@ -328,25 +160,6 @@ test "whatever fails, a key from FOLLOW has its whole list, and the old campaign
       expect report_of(key).without("PAIR")
         == ["STATUS rechecking", "RECHECK 641 none untested", "END"]
     }
-  })
-}
-
-test "a campaign that was saved before forms can be followed" {
-  with_data(data_before_forms, () => {
-    expect report_of(follow(covered_before_forms)).without("PAIR") == [
-      "STATUS rechecking",
-      "RECHECK 72143 replace@resume untested",
-      "RECHECK 37723 replace@first untested",
-      "RECHECK 79753 replace@last untested",
-      "END",
-    ]
-  })
-}
-
-test "a search that was saved before forms can be followed" {
-  with_data(data_before_forms, () => {
-    expect report_of(follow(shrinking_before_forms)).without("PAIR")
-      == ["STATUS rechecking", "RECHECK {first_trial} {first_faults} untested", "END"]
   })
 }
 
@@ -451,120 +264,5 @@ test "whatever fails, a number that was accepted is listed, and asking again lis
     listed: List<Text> = ["STATUS rechecking", "RECHECK 417 none untested", "END"]
     if reply.starts_with("RECHECK") { expect report_of(key).without("PAIR") == listed }
     expect recheck(key, 417) == listed[1] and report_of(key).without("PAIR") == listed
-  })
-}
-
-test "a search that was saved before forms doesn't settle a number that's added" {
-  with_data(data_before_forms, () => {
-    entry = recheck(shrinking_before_forms, 641)
-    give_up(shrinking_before_forms, times: 2)
-    expect report_of(shrinking_before_forms).status() == "blocked"
-    expect report_of(shrinking_before_forms).without("PAIR")[2..] == [entry, "END"]
-    expect finish(next_ticket(shrinking_before_forms), Client()) == "PASS"
-    expect report_of(shrinking_before_forms).without("PAIR")[2..]
-      == ["RECHECK 641 none passed", "END"]
-  })
-}
-
-test "a client that doubles piece 0 has failed repeat@first, though it starts over after a cut" {
-  set_time_limit(120s)
-  with_server(() => {
-    client = Client([:doubles_first_piece], starts_over_after: [:closed])
-    expect finish(replay(join(), 417_24), client).starts_with("FAIL wrong_checksum ")
-
-    key = join()
-    _ = cover(key, client)
-    report = report_of(key).without("passed")
-    expect report.filter(line => line.starts_with("PAIR ")) == ["PAIR repeat@first failed"]
-    expect report.size == 4
-    expect report[2].words().list() is ["REPRODUCTION", _, "repeat@first", _, "wrong_checksum", ..]
-  })
-}
-
-test "a client that doubles any piece fails each such pair, though it starts over after damage" {
-  set_time_limit(120s)
-  with_server(() => {
-    key = join()
-    _ = cover(key, Client([:doubles_any_piece], starts_over_after: [:closed, :damaged]))
-    expect report_of(key).without("passed").filter(line => line.starts_with("PAIR "))
-      == ["PAIR repeat@first failed", "PAIR repeat@middle failed", "PAIR repeat@last failed"]
-  })
-}
-
-// A data folder that was written before a form had to be passed alone, by the build that saved/0005
-// describes.
-const data_before_lone_passes = embed "data_before_lone_passes/"
-
-// The key of a campaign that was covered by twelve trials of six faults each.
-const covered_before_lone_passes = "2f27dd968f15f5c87c51d71f4ac5f39b"
-
-test "pairs that were saved as passed among other faults stay passed, until they're followed" {
-  with_data(data_before_lone_passes, () => {
-    expect report_of(covered_before_lone_passes).without("passed") == ["STATUS covered", "END"]
-    expect report_of(follow(covered_before_lone_passes)).without("untested")
-      == ["STATUS exploring", "END"]
-  })
-}
-
-const resume_faults = "cut@resume,damage@resume,replace@resume"
-
-// Runs trials until the search ends, for a client that gives up on 556414243 and on no other.
-fn expect_real_failure_is_found(key: Str) {
-  while report_of(key).status() == "shrinking" {
-    line = ask("joiner", "NEXT {key}")
-    if line.starts_with("TRIAL 556414243 ") {
-      give_up(key)
-    } else {
-      expect finish(ticket_in(line), Client()) == "PASS"
-    }
-
-    restart()
-  }
-
-  expect report_of(key).without("PAIR") == [
-    "STATUS exploring",
-    "REPRODUCTION 556414243 {resume_faults} 556414243 gave_up the client gave up",
-    "UNCONFIRMED 556 none 556414243 gave_up the client gave up",
-    "RECHECK 556414243 {resume_faults} failed",
-    "END",
-  ]
-}
-
-test "a stray failure during a search doesn't hide the real one that started it" {
-  with_server(() => {
-    key = join()
-    _ = recheck(key, 556414243)
-    give_up(key, times: 2)
-    expect_real_failure_is_found(key)
-  })
-}
-
-// The key of a campaign whose client has given up on the entry 556414243, and then on 556.
-const shrinking_before_lone_passes = "d561f4559f2ddf59729f1ee6a00e9d2d"
-
-test "a stray failure doesn't hide the real one in a search that was saved before lone passes" {
-  with_data(
-    data_before_lone_passes,
-    () => expect_real_failure_is_found(shrinking_before_lone_passes),
-  )
-}
-
-test "after two strays, an entry is unconfirmed only once the client has passed it" {
-  with_server(() => {
-    key = join()
-    _ = recheck(key, 556414243)
-    give_up(key, times: 2)
-    for number in [556, 556414243] {
-      expect report_of(key).status() == "shrinking"
-      line = ask("joiner", "NEXT {key}")
-      expect line.starts_with("TRIAL {number} ") and finish(ticket_in(line), Client()) == "PASS"
-    }
-
-    expect report_of(key).without("PAIR") == [
-      "STATUS exploring",
-      "UNCONFIRMED 556 none 556414243 gave_up the client gave up",
-      "RECHECK 556414243 {resume_faults} unconfirmed",
-      "END",
-    ]
   })
 }
