@@ -182,7 +182,7 @@ test "a client that fails on just one form has failed its pair when it's first c
 
 // Starting over after a later fault drops the harm. Doing so after an earlier one can leave the
 // client with no pieces to spoil. This client's weakness is hidden by any other fault at all.
-test "a client that fails on a form only when it comes alone has failed its pair once it's covered" {
+test "a client that fails on a form only when it comes alone has failed its pair when covered" {
   set_time_limit(5m)
   weakness = each(all_faults.flat_map(fault => sightings_of(fault)))
   var partner = Partner {}

@@ -2,7 +2,7 @@
 import server/scenarios
 import ../clients { Client, Trouble }
 import ../main { with_server }
-import ./steps { cover, finish, has_campaign, join, next_ticket, replay, report_of }
+import ./steps { cover, finish, has_campaign, join, next_ticket, next_trial, replay, report_of }
 
 with scenarios
 
@@ -19,6 +19,22 @@ test "a careful client covers every pair in 38 trials, and no other campaign is 
     expect report_of(key).without("passed") == ["STATUS covered", "END"]
     expect report_of(other_key).without("untested") == ["STATUS exploring", "END"]
     expect not has_campaign("0".repeat(32))
+  })
+}
+
+test "a careful client is given the trials that it has always been given" {
+  set_time_limit(120s)
+  with_server(() => {
+    key = join()
+    numbers = List.filled_by(39, at => {
+      expect report_of(key).status() == if at < 38 { "exploring" } else { "covered" }
+      (number, ticket) = next_trial(key)
+      expect finish(ticket, Client()) == "PASS"
+      number
+    })
+
+    expect [1, 10, 11, 38, 39].map(place => numbers[place - 1])
+      == [641131421314254, 102111214313241, 95922, 20543, 175122224415254]
   })
 }
 

@@ -4,8 +4,8 @@ import server/scenarios { close, count_writes_containing }
 import ../clients { Client }
 import ../main { with_server }
 import ./steps {
-  ask, finish, first_faults, first_trial, follow, give_up, join, next_ticket, replay, report_of,
-  restart,
+  ask, finish, first_faults, first_trial, follow, give_up, join, next_ticket, next_trial, recheck,
+  replay, report_of, restart,
 }
 
 with scenarios
@@ -70,6 +70,20 @@ test "a search that's under way is followed, and then the two campaigns go their
     restart()
     expect report_of(key) == report
     expect ask("joiner", "NEXT {key}") == "TRIAL {first_trial} {key}.3"
+  })
+}
+
+test "a search hands on a stray until it's passed, and then the trial that started the search" {
+  with_server(() => {
+    key = join()
+    entry = recheck(key, 556414243)
+    give_up(key, times: 2)
+    expect report_of(follow(key)).without("PAIR")
+      == ["STATUS rechecking", "RECHECK 556 none untested", entry, "END"]
+
+    (number, ticket) = next_trial(key)
+    expect number == 556 and finish(ticket, Client()) == "PASS"
+    expect report_of(follow(key)).without("PAIR") == ["STATUS rechecking", entry, "END"]
   })
 }
 

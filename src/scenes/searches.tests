@@ -3,8 +3,8 @@ import server/scenarios
 import ../clients { Client }
 import ../main { with_server }
 import ./steps {
-  ask, finish, first_faults, first_trial, give_up, join, next_ticket, recheck, replay, report_of,
-  restart, ticket_in,
+  ask, finish, first_faults, first_trial, give_up, join, next_ticket, next_trial, recheck, replay,
+  report_of, restart, ticket_in,
 }
 
 with scenarios
@@ -138,6 +138,36 @@ test "after two strays, an entry is unconfirmed only once the client has passed 
       "STATUS exploring",
       "UNCONFIRMED 556 none 556414243 gave_up the client gave up",
       "RECHECK 556414243 {resume_faults} unconfirmed",
+      "END",
+    ]
+  })
+}
+
+test "a search goes back to the real failure after each stray, and lists both strays" {
+  with_server(() => {
+    key = join()
+    _ = recheck(key, 556414243)
+    var given = List<Int>()
+    while report_of(key).status() != "exploring" {
+      (number, ticket) = next_trial(key)
+      is_stray = number is 556 | 55641 and not given.has(number)
+      if number == 556414243 or is_stray {
+        give_up(key)
+      } else {
+        expect finish(ticket, Client()) == "PASS"
+      }
+
+      given.push(number)
+    }
+
+    expect given[..6] == [556414243, 556, 556, 556414243, 55641, 55641]
+    expect given[6..] == [556414243, 5564243, 5564143, 5564142, 556414243]
+    expect report_of(key).without("PAIR") == [
+      "STATUS exploring",
+      "REPRODUCTION 556414243 {resume_faults} 556414243 gave_up the client gave up",
+      "UNCONFIRMED 556 none 556414243 gave_up the client gave up",
+      "UNCONFIRMED 55641 cut@resume 556414243 gave_up the client gave up",
+      "RECHECK 556414243 {resume_faults} failed",
       "END",
     ]
   })

@@ -46,6 +46,12 @@ pub fn ticket_in(trial_line: Str) -> Text {
   ticket
 }
 
+// Returns the number and the ticket of the run that NEXT gives.
+pub fn next_trial(key: Str) -> (Int, Text) {
+  line = ask("joiner", "NEXT {key}")
+  (line.words().list()[1].to_int() else panic("not a trial: {line}"), ticket_in(line))
+}
+
 pub fn next_ticket(key: Str) -> Text { ticket_in(ask("joiner", "NEXT {key}")) }
 
 pub fn replay(key: Str, number: Int) -> Text { ticket_in(ask("joiner", "REPLAY {key} {number}")) }
