@@ -73,7 +73,7 @@ pub fn Campaign.next(edit self, quota: Size = max_reproductions) -> Assignment f
   claim if not (old self).awaits_verdict() and @shrinking is some(finding) {
     succeeds
       and (finding.is_candidate(result.trial)
-        or (finding.next_candidate() is none and result.trial == finding.suspect()))
+        or (finding.next_candidate() is none and result.trial == finding.standing_failure()))
   }
 
   // Unless a failure is being shrunk, the rechecks come first. After those, a new trial tests a
@@ -105,7 +105,7 @@ pub fn Campaign.next(edit self, quota: Size = max_reproductions) -> Assignment f
 }
 
 fn Campaign.choose_trial(self, quota: Size) -> Trial fails Refusal {
-  if @shrinking is some(finding) { return finding.next_candidate() else finding.suspect() }
+  if @shrinking is some(finding) { return finding.next_trial() }
   if @rechecks.due() is some(trial) { return trial }
   if @reproductions.size >= quota { fail Refusal.full }
   known_failures = @reproductions.map(it => it.trial().faults)
@@ -181,7 +181,7 @@ pub fn Campaign.list_to_follow(self) -> List<Trial> fails Refusal {
     result.size <= 200
       and result.all_distinct(trial => trial)
       and (every finding in @reproductions { result.has(finding.trial()) })
-      and (if @shrinking is some(finding) { result.has(finding.suspect()) })
+      and (if @shrinking is some(finding) { result.has(finding.standing_failure()) })
       and every entry in @rechecks.entries {
         result.has(entry.trial) or (entry.outcome is :passed and result.size == 200)
       }
@@ -203,7 +203,7 @@ pub fn Campaign.list_to_follow(self) -> List<Trial> fails Refusal {
 // Whether the next list can't do without this trial.
 spec fn Campaign.must_hand_on(self, trial: Trial) -> Bool {
   (any finding in @reproductions { finding.trial() == trial })
-    or @shrinking?.suspect() == trial
+    or @shrinking?.standing_failure() == trial
     or @rechecks.is_outstanding(trial)
 }
 
@@ -216,10 +216,10 @@ pub spec fn Campaign.has_too_much_to_hand_on(self) -> Bool {
   }
 }
 
-// The reproductions, and then the smallest failure of any search that's under way.
+// The reproductions, and then the standing failure of any search that's under way.
 fn Campaign.failures(self) -> List<Trial> {
   var failures = @reproductions.map(finding => finding.trial())
-  if @shrinking is some(finding) { failures.push(finding.suspect()) }
+  if @shrinking is some(finding) { failures.push(finding.standing_failure()) }
   failures
 }
 
@@ -416,21 +416,20 @@ fn Campaign.learn_from(edit self, run: Run) {
 fn Campaign.continue_search(edit self, take finding: Finding, run: Run) {
   proved require @shrinking == finding and not @awaits_verdict()
 
-  is_rerun = finding.is_rerun(run.trial())
-  if is_rerun and run.has_passed() {
-    @unconfirmed = @unconfirmed.last_items(max_unconfirmed - 1) + [finding]
+  step = finding.record(run)
+  if step.stray is some(stray) {
+    @unconfirmed = @unconfirmed.last_items(max_unconfirmed - 1) + [stray]
   }
 
-  finding.record(run)
-  if is_rerun and run.has_failed() {
-    // A failure with no faults can't be avoided, so it may be found many times.
-    is_new = @reproductions.all(known => known.trial().faults != finding.trial().faults)
-    if is_new { @reproductions.push(finding) }
-    @end_turn(:failed)
-  } else if run.has_passed() and run.trial() == finding.found_in {
-    @end_turn(:unconfirmed)
-  } else {
-    @shrinking = finding
+  match step.ending {
+    none => @shrinking = finding
+    some(:unconfirmed) => @end_turn(:unconfirmed)
+    some(:reproduced) => {
+      // A failure with no faults can't be avoided, so it may be found many times.
+      is_new = @reproductions.all(known => known.trial().faults != finding.trial().faults)
+      if is_new { @reproductions.push(finding) }
+      @end_turn(:failed)
+    }
   }
 }
 

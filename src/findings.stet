@@ -1,13 +1,20 @@
 // A failure, and the search for fewer faults that still cause one. The search never guesses. It
 // only proposes trials, and a finding gets smaller when it's handed a run that failed.
+//
+// A search gives smaller trials until none is left, and then reruns the smallest failure. If the
+// client fails that, it's reproduced. If it passes, that failure was a stray, and the search goes
+// back to the trial that started it. Only a pass of that trial ends the search as unconfirmed.
 import server/store
 import ./runs { Mistake, Run }
 import ./trials { Fault, Trial }
 
 pub type Finding {
-  pub readonly found_in: Trial,
-  pub readonly run: Run,                  // the latest run that failed
-  pub readonly passed: List<Trial> = [],  // smaller trials that the client got through
+  pub readonly found_in: Trial,  // the trial whose failure started the search
+  pub readonly run: Run,         // the latest run that failed
+
+  // Every trial that the client has passed in this search. Most are smaller than the one in `run`,
+  // but that one is here too once it has passed its rerun, and nothing else marks it as a stray.
+  pub readonly passed: List<Trial> = [],
 }
   claim @run.has_failed()
 
@@ -22,6 +29,7 @@ pub fn Finding.new(run: Run) -> Finding {
   Finding { found_in: run.trial(), run }
 }
 
+// The smallest failure, which is the trial of the latest run that failed. It may be a stray.
 pub fn Finding.trial(self) -> Trial {
   claim result == @run.download.trial
 
@@ -79,6 +87,9 @@ spec fn is_part_of(part: Trial, whole: Trial) -> Bool {
   part.file == whole.file and every fault in part.faults { whole.faults.has(fault) }
 }
 
+// The trial that the search gives next.
+pub fn Finding.next_trial(self) -> Trial { @next_candidate() else @standing_failure() }
+
 // The smaller trial to run next, or none when there's none left.
 pub fn Finding.next_candidate(self) -> Trial? {
   claim if result is none { @is_minimal() }
@@ -101,9 +112,9 @@ pub fn Finding.next_candidate(self) -> Trial? {
   none
 }
 
-// The smallest failure that still stands. If the latest one passed its rerun, it was a stray, and
-// the search goes back to the trial that started it.
-pub fn Finding.suspect(self) -> Trial {
+// A trial that the client has failed, and hasn't passed since. That's the smallest failure, or the
+// trial that started the search if the smallest was a stray.
+pub fn Finding.standing_failure(self) -> Trial {
   claim result == if @passed.has(@run.download.trial) { @found_in } else { @run.download.trial }
 
   if @passed.has(@trial()) { @found_in } else { @trial() }
@@ -122,8 +133,16 @@ pub spec fn Finding.is_candidate(self, trial: Trial) -> Bool {
     and not @passed.has(trial)
 }
 
+pub type Ending = reproduced | unconfirmed
+
+// What one run of a search has shown.
+pub data Step {
+  stray: Finding?,  // the smallest failure, if the client has just passed its rerun
+  ending: Ending?,  // none if the search goes on
+}
+
 // Takes in a run of the search. Any failure will do, even for another reason than the first.
-pub fn Finding.record(edit self, run: Run) {
+pub fn Finding.record(edit self, run: Run) -> Step {
   claim follows(old self, run, self)
 
   // The search only ever narrows.
@@ -133,8 +152,18 @@ pub fn Finding.record(edit self, run: Run) {
     }
   }
 
-  if run.has_failed() { @run = run }
-  if run.has_passed() { @passed.push(run.trial()) }
+  is_rerun = @is_rerun(run.trial())
+  var step = Step { stray: none, ending: none }
+  if run.has_failed() {
+    if is_rerun { step.ending = :reproduced }
+    @run = run
+  } else if run.has_passed() {
+    if is_rerun { step.stray = self }
+    if run.trial() == @found_in { step.ending = :unconfirmed }
+    @passed.push(run.trial())
+  }
+
+  step
 }
 
 // Whether `after` is what a search becomes with this run. With no search under way, a failure

@@ -9,7 +9,7 @@ fn shrink(trial: Trial, run_trial: fn(Trial) -> Run) -> (Finding, List<Trial>) {
   var finding = Finding(first), tried = List<Trial>()
   while finding.next_candidate() is some(candidate) {
     tried.push(candidate)
-    finding.record(run_trial(candidate))
+    _ = finding.record(run_trial(candidate))
   }
 
   (finding, tried)
@@ -53,5 +53,24 @@ test "however erratic the client, the search ends on a trial that it failed" (
   for left_out in finding.trial().faults {
     smaller = Trial { file: 819, faults: finding.trial().faults.filter(fault => fault != left_out) }
     expect tried.has(smaller) and not failed.has(smaller)
+  }
+}
+
+test "a stray is given back, and only the first trial's pass or second failure ends the search" {
+  (first, smaller) = (numbered(819_54), numbered(819))
+  var finding = Finding(judged(first, passes: false))
+  expect finding.next_trial() == smaller
+  expect finding.record(judged(smaller, passes: false)) == Step { stray: none, ending: none }
+
+  stray = copy finding
+  expect finding.next_trial() == smaller
+  expect finding.record(judged(smaller, passes: true)) == Step { stray, ending: none }
+  expect finding.trial() == smaller and finding.next_trial() == first
+
+  if each(true, false) {
+    expect finding.record(judged(first, passes: true)) == Step { stray: none, ending: :unconfirmed }
+  } else {
+    expect finding.record(judged(first, passes: false)) == Step { stray: none, ending: none }
+    expect finding.record(judged(first, passes: false)) == Step { stray: none, ending: :reproduced }
   }
 }
