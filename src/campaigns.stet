@@ -1,4 +1,6 @@
 // One client's campaign: the run that it's on, and what its earlier runs have shown.
+part turns
+
 import server/store
 import ./coverage { Coverage }
 import ./findings { Finding }
@@ -10,16 +12,13 @@ const max_reproductions = 200
 const max_unconfirmed = 20
 const max_rechecks = 200
 
-// How many new trials combine faults before the untested pairs are each given alone.
-const combined_trials = 10
-
 // Why a request isn't carried out. None of these counts against the client.
 pub type Refusal = unknown_key | unknown_trial | expired_ticket | full | too_many
 
 pub type Campaign {
   pub readonly serial: Size = 0,  // Runs are numbered from 1, and this is the latest.
   pub readonly run: Run? = none,
-  is_replay: Bool = false,  // The campaign learns nothing from a run that the client chose.
+  is_replay: Bool = false,  // The client chose that run.
   pub readonly coverage: Coverage = Coverage(),
   pub readonly shrinking: Finding? = none,
   pub readonly reproductions: List<Finding> = [],
@@ -30,8 +29,8 @@ pub type Campaign {
 }
   claim every finding in @reproductions { finding.is_minimal() }
 
-  // A turn is a trial from NEXT and any search that it starts. Unless the entry that's due is still
-  // waiting for its turn, the search or the open run is that entry's, so it settles no other.
+  // Unless the entry that's due is still waiting for its turn, the search or the open run is that
+  // entry's, so it settles no other.
   claim if not @is_entry_waiting and @rechecks.due() is some(trial) {
     if @shrinking is some(finding) {
       finding.found_in == trial
@@ -101,28 +100,16 @@ pub fn Campaign.next(edit self, quota: Size = max_reproductions) -> Assignment f
     return Assignment { serial: @serial, trial: run.trial() }
   }
 
-  @start(@choose_trial(quota), is_replay: false)
+  (trial, purpose) = @choose_run(quota)
+  @start(trial, purpose)
 }
-
-fn Campaign.choose_trial(self, quota: Size) -> Trial fails Refusal {
-  if @shrinking is some(finding) { return finding.next_trial() }
-  if @rechecks.due() is some(trial) { return trial }
-  if @reproductions.size >= quota { fail Refusal.full }
-  known_failures = @reproductions.map(it => it.trial().faults)
-  @coverage.choose(seed: @serial, known_failures, isolate: not @is_combining())
-}
-
-// Combinations show a limit on retries, but a client with one fails nearly all of them, so they
-// can't go on until it's covered. Reproductions from the list count too, or each FOLLOW would add
-// more of the same.
-fn Campaign.is_combining(self) -> Bool { max(@new_trials, @reproductions.size) < combined_trials }
 
 // Starts a run of the client's own choice. An unfinished run is dropped without a verdict.
 pub fn Campaign.replay(edit self, trial: Trial) -> Assignment {
   claim has_same_results(self, old self) and @is_entry_waiting == old @is_entry_waiting
   claim result.trial == trial and has_started(old self, result, self) and @is_replay
 
-  @start(trial, is_replay: true)
+  @start(trial, :replay)
 }
 
 // Adds the trial to the list unless it's there already, and returns its entry.
@@ -231,7 +218,7 @@ spec fn Campaign.awaits_verdict(self) -> Bool {
 spec fn Campaign.is_in_turn(self) -> Bool { @awaits_verdict() or @shrinking is not none }
 
 // Whether the latest run from NEXT is neither an entry nor part of a search.
-fn Campaign.is_on_new_trial(self) -> Bool {
+spec fn Campaign.is_on_new_trial(self) -> Bool {
   @shrinking is none and (@is_entry_waiting or @rechecks.due() is none)
 }
 
@@ -259,16 +246,6 @@ pub spec fn Campaign.reproduces(self, faults: [Fault]) -> Bool {
 // Whether the client has neither passed every form of this fault nor failed on it alone.
 pub spec fn Campaign.is_untested(self, fault: Fault) -> Bool {
   not @coverage.has_passed(fault) and not @reproduces([fault])
-}
-
-fn Campaign.start(edit self, trial: Trial, is_replay: Bool) -> Assignment {
-  proved require is_replay or @shrinking is not none or (@rechecks.due() else trial) == trial
-
-  @serial += 1
-  @run = Run(trial)
-  @is_replay = is_replay
-  if not is_replay and @shrinking is none { @is_entry_waiting = false }
-  Assignment { serial: @serial, trial }
 }
 
 pub fn Campaign.answer(edit self, serial: Size, action: Action) -> Answer fails Refusal {
@@ -345,7 +322,7 @@ pub fn Campaign.answer(edit self, serial: Size, action: Action) -> Answer fails 
   was_open = run.verdict is none
   answer = run.answer(action)
   @run = run
-  if was_open and answer is :verdict(_) and not @is_replay { @learn_from(run) }
+  if was_open and answer is :verdict(_) { @learn_from(run) }
   answer
 }
 
@@ -394,48 +371,4 @@ spec fn outcome_after(before: Campaign, run: Run) -> Outcome {
 spec fn is_known(campaign: Campaign, run: Run) -> Bool {
   (campaign.shrinking is some(finding) and identical(finding.run, run))
     or any finding in campaign.reproductions { identical(finding.run, run) }
-}
-
-fn Campaign.learn_from(edit self, run: Run) {
-  proved require not @awaits_verdict()
-  proved require @is_entry_waiting
-    or @shrinking is not none
-    or (@rechecks.due() else run.trial()) == run.trial()
-
-  @coverage.record(run)
-  if @is_on_new_trial() { @new_trials += 1 }
-  if @shrinking is some(finding) {
-    @continue_search(finding, run)
-  } else if run.has_failed() {
-    @shrinking = Finding(run)
-  } else {
-    @end_turn(:passed)
-  }
-}
-
-fn Campaign.continue_search(edit self, take finding: Finding, run: Run) {
-  proved require @shrinking == finding and not @awaits_verdict()
-
-  step = finding.record(run)
-  if step.stray is some(stray) {
-    @unconfirmed = @unconfirmed.last_items(max_unconfirmed - 1) + [stray]
-  }
-
-  match step.ending {
-    none => @shrinking = finding
-    some(:unconfirmed) => @end_turn(:unconfirmed)
-    some(:reproduced) => {
-      // A failure with no faults can't be avoided, so it may be found many times.
-      is_new = @reproductions.all(known => known.trial().faults != finding.trial().faults)
-      if is_new { @reproductions.push(finding) }
-      @end_turn(:failed)
-    }
-  }
-}
-
-fn Campaign.end_turn(edit self, outcome: Outcome) {
-  proved require not @awaits_verdict()
-
-  @shrinking = none
-  if not @is_entry_waiting { @rechecks.settle(outcome) }
 }
