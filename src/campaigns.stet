@@ -1,5 +1,5 @@
 // One client's campaign: the run that it's on, and what its earlier runs have shown.
-part turns
+part turns, turn_proofs
 
 import server/store
 import ./coverage { Coverage }
@@ -147,21 +147,6 @@ pub spec fn Campaign.has_no_room_for(self, trial: Trial) -> Bool {
   @rechecks.entries.size >= 200 and not @rechecks.has(trial)
 }
 
-// A verdict on the run that was open when a trial was added doesn't settle the new entry, even if
-// that run is of the same trial. Nothing calls this.
-pub fn open_run_leaves_added_entry(
-  edit campaign: Campaign,
-  trial: Trial,
-  action: Action,
-) -> ProofOnly<Bool> fails nothing {
-  claim result
-
-  at = campaign.rechecks.entries.size
-  _ = campaign.recheck(trial) catch _ { return proof_only(true) }
-  _ = campaign.answer(campaign.serial, action) catch _ { return proof_only(true) }
-  proof_only(campaign.rechecks.entries[at..].all(entry => entry.outcome is :untested))
-}
-
 // The trials that a campaign which follows this one has to recheck.
 pub fn Campaign.list_to_follow(self) -> List<Trial> fails Refusal {
   claim if succeeds {
@@ -217,11 +202,6 @@ spec fn Campaign.awaits_verdict(self) -> Bool {
 
 spec fn Campaign.is_in_turn(self) -> Bool { @awaits_verdict() or @shrinking is not none }
 
-// Whether the latest run from NEXT is neither an entry nor part of a search.
-spec fn Campaign.is_on_new_trial(self) -> Bool {
-  @shrinking is none and (@is_entry_waiting or @rechecks.due() is none)
-}
-
 // Whether the campaign is at the start of the trial that the client was told of, with a new ticket.
 spec fn has_started(before: Campaign, assignment: Assignment, after: Campaign) -> Bool {
   after.serial == before.serial + 1
@@ -261,61 +241,8 @@ pub fn Campaign.answer(edit self, serial: Size, action: Action) -> Answer fails 
   claim @serial == old @serial and @is_replay == old @is_replay
   claim @is_entry_waiting == old @is_entry_waiting
 
-  // The campaign learns from each run that it chose, as that gets its verdict, and from nothing
-  // else.
-  claim if (old self).awaits_verdict() and @run is some(run) and run.verdict is not none {
-    coverage.is_credited(old @coverage, run, @coverage)
-      and has_searched(old self, run, self)
-      and rechecks.is_settled(old @rechecks, outcome_after(old self, run), @rechecks)
-      and @new_trials == old @new_trials + if (old self).is_on_new_trial() { 1 } else { 0 }
-  } else {
-    has_same_results(self, old self)
-  }
-
-  // No failure is written off because of another trial. A search ends with a reproduction, or with
-  // a pass of the very trial that started it.
-  claim if old @shrinking is some(finding) and @shrinking is none {
-    @run is some(run)
-      and if run.has_passed() {
-        run.trial() == finding.found_in
-      } else {
-        @reproduces(run.trial().faults)
-      }
-  }
-
-  // A finding is only ever made of the run that the client has just been told it failed.
-  claim every finding in @reproductions {
-    is_known(old self, finding.run) or identical(@run, finding.run)
-  }
-
-  claim if @shrinking is some(finding) {
-    is_known(old self, finding.run) or identical(@run, finding.run)
-  }
-
-  // A new reproduction is a trial that the client had failed before, and has just failed again.
-  claim if @reproductions != old @reproductions {
-    @reproductions.last() is some(added)
-      and @reproductions == old @reproductions + [added]
-      and (old self).awaits_verdict()
-      and @run == added.run
-      and (old @shrinking)?.trial() == added.trial()
-  }
-
-  // An entry's result never changes, and it takes a verdict on that very trial to get one. It's
-  // passed or unconfirmed only by a pass just now, and unconfirmed or failed only if its failure
-  // began the search which has just ended.
-  claim @rechecks.entries.size == old @rechecks.entries.size
-  claim every at, entry in @rechecks.entries {
-    entry == (old @rechecks).entries[at]
-      or ((old @rechecks).entries[at] == Recheck { ..entry, outcome: :untested }
-        and (old self).awaits_verdict()
-        and (if entry.outcome is not :failed {
-          @run is some(run) and run.has_passed() and run.trial() == entry.trial
-        })
-        and if entry.outcome is not :passed {
-          (old @shrinking)?.found_in == entry.trial and @shrinking is none
-        })
-  }
+  // This is the whole rule for the campaign's results. turn_proofs.stet has what follows from it.
+  claim has_learned(old self, self)
 
   if serial != @serial { fail Refusal.expired_ticket }
   var run = @run else fail Refusal.expired_ticket
@@ -324,51 +251,4 @@ pub fn Campaign.answer(edit self, serial: Size, action: Action) -> Answer fails 
   @run = run
   if was_open and answer is :verdict(_) { @learn_from(run) }
   answer
-}
-
-// Whether the run has taken the search for a reproduction one step on. No failure is forgotten, and
-// no reproduction is lost or made up.
-spec fn has_searched(before: Campaign, run: Run, after: Campaign) -> Bool {
-  has_filed(before, run, after) and match after.shrinking {
-    some(finding) =>
-      outcome_of_turn(before, run) is :untested and findings.follows(before.shrinking, run, finding)
-    none => outcome_of_turn(before, run) is not :untested
-  }
-}
-
-// Only a rerun files anything. A pass leaves the earlier failure among the latest 20 that are
-// unconfirmed. A second failure makes a reproduction, unless there's one with the same faults.
-spec fn has_filed(before: Campaign, run: Run, after: Campaign) -> Bool {
-  if before.shrinking is some(finding) and finding.is_rerun(run.trial()) {
-    if run.has_passed() {
-      return after.reproductions == before.reproductions
-        and after.unconfirmed == before.unconfirmed.last_items(19) + [finding]
-    }
-
-    if not before.reproduces(run.trial().faults) {
-      return after.unconfirmed == before.unconfirmed
-        and after.reproductions.last() is some(added)
-        and after.reproductions == before.reproductions + [added]
-        and findings.follows(finding, run, added)
-    }
-  }
-
-  after.reproductions == before.reproductions and after.unconfirmed == before.unconfirmed
-}
-
-// How this run's verdict ends the turn, which is `untested` if the turn goes on.
-spec fn outcome_of_turn(before: Campaign, run: Run) -> Outcome {
-  finding = before.shrinking else return if run.has_passed() { :passed } else { :untested }
-  if run.has_failed() and finding.is_rerun(run.trial()) { return :failed }
-  if run.has_passed() and run.trial() == finding.found_in { :unconfirmed } else { :untested }
-}
-
-// What this run's verdict makes of the entry that's due.
-spec fn outcome_after(before: Campaign, run: Run) -> Outcome {
-  if before.is_entry_waiting { :untested } else { outcome_of_turn(before, run) }
-}
-
-spec fn is_known(campaign: Campaign, run: Run) -> Bool {
-  (campaign.shrinking is some(finding) and identical(finding.run, run))
-    or any finding in campaign.reproductions { identical(finding.run, run) }
 }
