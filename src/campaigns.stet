@@ -225,7 +225,7 @@ pub spec fn Campaign.reproduces(self, faults: [Fault]) -> Bool {
 
 // Whether the client has neither passed every form of this fault nor failed on it alone.
 pub spec fn Campaign.is_untested(self, fault: Fault) -> Bool {
-  not @coverage.has_passed(fault) and not @reproduces([fault])
+  not @coverage.has_reportable_pass(fault) and not @reproduces([fault])
 }
 
 pub fn Campaign.answer(edit self, serial: Size, action: Action) -> Answer fails Refusal {

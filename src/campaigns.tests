@@ -3,7 +3,9 @@ import ./helpers { finish, numbered, trial_of }
 import ./trials { Fault, all_faults }
 import ./witnesses { judged_sightings, sightings_of }
 
-fn Campaign.total_passes(self) -> Int { all_faults.sum(fault => @coverage.passes(fault)) }
+fn Campaign.total_steering_count(self) -> Int {
+  all_faults.sum(fault => @coverage.steering_count(fault))
+}
 
 test "the next trial stays the same until it has a verdict" {
   var campaign = Campaign()
@@ -14,7 +16,7 @@ test "the next trial stays the same until it has a verdict" {
   finish(edit campaign, passes: true)
   second = campaign.next()
   expect second.serial == 2 and second.trial != first.trial
-  expect second.trial.faults.all(fault => campaign.coverage.passes(fault) == 0)
+  expect second.trial.faults.all(fault => campaign.coverage.steering_count(fault) == 0)
 }
 
 test "a verdict that's asked for again is counted once" {
@@ -22,14 +24,14 @@ test "a verdict that's asked for again is counted once" {
   _ = campaign.next()
   finish(edit campaign, passes: true)
   finish(edit campaign, passes: true)
-  expect campaign.total_passes() == 6
+  expect campaign.total_steering_count() == 6
 }
 
 test "a replay teaches the campaign nothing" {
   var campaign = Campaign()
   _ = campaign.replay(numbered(819_11))
   finish(edit campaign, passes: each(true, false))
-  expect campaign.total_passes() == 0 and campaign.next().trial.faults.size == 6
+  expect campaign.total_steering_count() == 0 and campaign.next().trial.faults.size == 6
 }
 
 // Runs the next trial for a client that fails whenever it meets all the faults of one of its bugs.
@@ -52,7 +54,7 @@ test "bugs that hide one another are all found, and the other pairs are all pass
 
   expect campaign.reproduced_faults()
     == ["cut@resume", "damage@first", "damage@last", "damage@middle"]
-  expect all_faults.count(fault => campaign.coverage.has_passed(fault)) == 16
+  expect all_faults.count(fault => campaign.coverage.has_reportable_pass(fault)) == 16
 }
 
 // Runs the next trial for a client whose requests are all right, but which spoils its copy of the
@@ -73,10 +75,12 @@ fn expect_all_found(weaknesses: [Fault]) {
   var campaign = Campaign()
   for _ in 0..200 {
     campaign.take_spoiling_turn(weaknesses)
-    expect weaknesses.all(fault => campaign.coverage.passes(fault) == 0)
+    expect weaknesses.all(fault => campaign.coverage.steering_count(fault) == 0)
 
     found = campaign.reproductions.map(finding => finding.trial().faults)
-    if all_faults.all(fault => campaign.coverage.has_passed(fault) or found.has([fault])) { return }
+    if all_faults.all(fault => campaign.coverage.has_reportable_pass(fault) or found.has([fault])) {
+      return
+    }
   }
 
   panic("some pairs were never tested")
@@ -113,7 +117,7 @@ test "once every pair is covered, trials still bring new files and new combinati
 test "a client that fails with no faults gets that one reproduction" {
   var campaign = Campaign()
   for _ in 0..12 { _ = campaign.take_turn([[]]) }
-  expect campaign.reproduced_faults() == ["none"] and campaign.total_passes() == 0
+  expect campaign.reproduced_faults() == ["none"] and campaign.total_steering_count() == 0
 }
 
 test "a candidate that's dropped for a replay is given again, and isn't reported" {
@@ -157,7 +161,7 @@ test "an unconfirmed failure doesn't count toward the quota, and later trials do
   while campaign.next().trial != campaign.shrinking?.trial() { _ = campaign.take_turn([suspect]) }
   while campaign.shrinking is not none { _ = campaign.take_turn([]) }
   expect campaign.unconfirmed.map(finding => finding.trial().faults) == [suspect]
-  expect campaign.coverage.has_passed(suspect[0])
+  expect campaign.coverage.has_reportable_pass(suspect[0])
   expect campaign.next(quota: 1) succeeds
 
   // That pair has been passed, so it comes again only once the others have.
@@ -216,7 +220,7 @@ test "the entries come first and in order, and their passes count toward the pai
   }
 
   expect campaign.outcomes() == [:passed, :passed, :passed]
-  expect all_faults.filter(fault => campaign.coverage.has_passed(fault))
+  expect all_faults.filter(fault => campaign.coverage.has_reportable_pass(fault))
     == numbered(819_22_54).faults
   expect campaign.next().trial.faults.size == 6
 }
@@ -354,7 +358,7 @@ test "a run that's open when a trial is added doesn't settle it, even if it's of
   expect campaign.next() == open
 
   finish(edit campaign, passes: true)
-  expect campaign.outcomes() == [:untested] and campaign.total_passes() == 6
+  expect campaign.outcomes() == [:untested] and campaign.total_steering_count() == 6
   campaign.expect_turn(added.number(), passes: true)
   expect campaign.outcomes() == [:passed]
 }
@@ -418,7 +422,7 @@ test "a campaign at its quota of reproductions still gives an added trial, and s
 fn Campaign.cover_with_limit(edit self) {
   while @shrinking is not none
       or @rechecks.due() is not none
-      or not all_faults.all(fault => @coverage.has_passed(fault)) {
+      or not all_faults.all(fault => @coverage.has_reportable_pass(fault)) {
     finish(edit self, passes: @next().trial.faults.size < 3)
   }
 }

@@ -7,13 +7,13 @@ import ./trials { Fault, Trial, all_faults, max_faults }
 
 // A failed run counts for nothing, because one bug may have hidden another.
 pub type Coverage {
-  // For each fault's code, how many passed runs put that fault to the test, in any form or none.
-  passes_by_code: Map<Int, Size> = Map(),
-  passed_forms: Set<(Fault, Form)> = Set(),
+  steering_counts: Map<Int, Size> = Map(),   // by each fault's code
+  passed_forms: Set<(Fault, Form)> = Set(),  // those that were passed with no other fault
 }
 
 pub Coverage is store.Row {
   version = 2
+  steering_counts as "passes_by_code"
 
   // Version 1 didn't note a pass's form, so it only shows that of a pair which has just one.
   fn upgrade(take old: CoverageV1) -> Coverage {
@@ -22,7 +22,7 @@ pub Coverage is store.Row {
     })
 
     Coverage {
-      passes_by_code: old.passes_by_code,
+      steering_counts: old.passes_by_code,
       passed_forms: Set.of(passed.map(fault => (fault, Form.only))),
     }
   }
@@ -33,7 +33,7 @@ data CoverageV1 { passes_by_code: Map<Int, Size> = Map() }
 pub CoverageV1 is store.Row
 
 pub fn Coverage.new() -> Coverage {
-  claim every fault: Fault { not result.has_passed(fault) }
+  claim every fault: Fault { not result.has_reportable_pass(fault) }
   claim every fault: Fault {
     every form: Form { not result.has_passed_form(fault, form) }
   }
@@ -41,13 +41,19 @@ pub fn Coverage.new() -> Coverage {
   Coverage {}
 }
 
-pub fn Coverage.passes(self, fault: Fault) -> Size { @passes_by_code.get(fault.code()) else 0 }
+// How many passed runs put this fault to the test, in any form and among any other faults. This
+// only steers the choice of trials, and never reaches the report.
+pub fn Coverage.steering_count(self, fault: Fault) -> Size {
+  @steering_counts.get(fault.code()) else 0
+}
 
 pub fn Coverage.has_passed_form(self, fault: Fault, form: Form) -> Bool {
   @passed_forms.has((fault, form))
 }
 
-pub fn Coverage.has_passed(self, fault: Fault) -> Bool {
+// Whether the client has passed every form of this fault alone. The report then says `passed`,
+// unless the fault is also a reproduction.
+pub fn Coverage.has_reportable_pass(self, fault: Fault) -> Bool {
   // These are PROTOCOL.md's 28 forms.
   claim result == match fault.kind {
     :cut => @has_passed_form(fault, :in_line)
@@ -64,23 +70,31 @@ pub fn Coverage.record(edit self, run: Run) {
 
   // A client that can't pass a fault alone never gets that pair passed, whatever else it passes.
   claim every fault: Fault {
-    if @has_passed(fault) and not (old self).has_passed(fault) {
+    if @has_reportable_pass(fault) and not (old self).has_reportable_pass(fault) {
       run.has_passed() and run.download.trial.faults == [fault]
     }
   }
 
   if not run.has_passed() { return }
   sent = run.faults_sent()
-  for fault in sent {
-    if not sent.any(other => hides(other, fault)) {
-      @passes_by_code[fault.code()] = @passes(fault) + 1
-    }
-  }
+  @count_for_steering(sent)
 
   // A client may start over after any other fault. That drops the harm that this one did, or leaves
-  // it no pieces to spoil, and the requests needn't show it. So only a pass of it alone counts.
-  [fault] = sent else return
-  if forms.form_in(run.download.trial, fault) is some(form) { @passed_forms.add((fault, form)) }
+  // it no pieces to spoil, and the requests needn't show it. So only a pass of it alone is
+  // reported.
+  if sent is [fault] { @credit_for_report(run.trial(), fault) }
+}
+
+fn Coverage.count_for_steering(edit self, sent: [Fault]) {
+  for fault in sent {
+    if not sent.any(other => hides(other, fault)) {
+      @steering_counts[fault.code()] = @steering_count(fault) + 1
+    }
+  }
+}
+
+fn Coverage.credit_for_report(edit self, trial: Trial, fault: Fault) {
+  if forms.form_in(trial, fault) is some(form) { @passed_forms.add((fault, form)) }
 }
 
 // A replacement has the client drop all that it had, and with it any harm that came before.
@@ -114,7 +128,7 @@ pub spec fn is_credited(before: Coverage, run: Run, after: Coverage) -> Bool {
 
 // Whether the client has neither passed every form of this fault nor failed on it alone.
 pub spec fn Coverage.is_untested(self, fault: Fault, known_failures: [List<Fault>]) -> Bool {
-  not @has_passed(fault) and not known_failures.has([fault])
+  not @has_reportable_pass(fault) and not known_failures.has([fault])
 }
 
 // Whether the trial tests this fault in a form that the client has yet to pass alone.
@@ -154,7 +168,7 @@ pub fn Coverage.choose(
   var rng = random.new(seed), ranked = all_faults, chosen = List<Fault>()
   file = rng.between(100, 999)
   rng.shuffle(edit ranked)
-  ranked.sort_by(fault => (@has_passed(fault), @passes(fault)))
+  ranked.sort_by(fault => (@has_reportable_pass(fault), @steering_count(fault)))
 
   // The first pair to be chosen is an untested one, if there is any.
   spec has_untested = any fault in ranked { @is_untested(fault, known_failures) }
@@ -170,9 +184,9 @@ pub fn Coverage.choose(
         and if isolate { chosen.size == 1 }
     }
 
-    prove if has_untested and chosen.is_empty() { not @has_passed(fault) }
+    prove if has_untested and chosen.is_empty() { not @has_reportable_pass(fault) }
     if chosen.size == max_faults { break }
-    if chosen.first() is some(lead) and not @has_passed(lead) {
+    if chosen.first() is some(lead) and not @has_reportable_pass(lead) {
       if isolate { break }
       if hides(fault, lead) { continue }
     }
@@ -219,7 +233,7 @@ fn moved_to_show(trial: Trial, fault: Fault, wanted: [Form]) -> Trial {
 
 // Whether no passed run has tested one of the two, and the other would hide it.
 fn Coverage.clash(self, a: Fault, b: Fault) -> Bool {
-  (hides(a, b) and @passes(b) == 0) or (hides(b, a) and @passes(a) == 0)
+  (hides(a, b) and @steering_count(b) == 0) or (hides(b, a) and @steering_count(a) == 0)
 }
 
 // Whether `fault` is the one part of `combination` that isn't chosen yet.

@@ -1,12 +1,15 @@
 import ./helpers { judged, judged_faults, numbered, trial_of }
 import ./witnesses { judged_sightings, sightings_of }
 
-fn Coverage.untested(self) -> List<Fault> { all_faults.filter(fault => not @has_passed(fault)) }
+fn Coverage.untested(self) -> List<Fault> {
+  all_faults.filter(fault => not @has_reportable_pass(fault))
+}
 
 test "28 passed trials of one fault each cover all twenty pairs, and combinations cover none" {
   var coverage = Coverage()
   for seed in 0..12 { coverage.record(judged(coverage.choose(seed), passes: true)) }
-  expect coverage.untested() == all_faults and all_faults.all(fault => coverage.passes(fault) > 0)
+  expect coverage.untested() == all_faults
+    and all_faults.all(fault => coverage.steering_count(fault) > 0)
 
   for seed in 0..28 {
     coverage.record(judged(coverage.choose(seed, isolate: true), passes: true))

@@ -17,7 +17,7 @@ fn result_of(campaign: Campaign, fault: Fault) -> PairResult {
   claim (result is :untested) == campaign.is_untested(fault)
 
   if has_reproduction(campaign, [fault]) { return :failed }
-  if campaign.coverage.has_passed(fault) { :passed } else { :untested }
+  if campaign.coverage.has_reportable_pass(fault) { :passed } else { :untested }
 }
 
 type Status = exploring | shrinking | blocked | rechecking | covered
