@@ -138,15 +138,12 @@ pub spec fn Coverage.tests_lacking_form(self, trial: Trial, fault: Fault) -> Boo
     and not @has_passed_form(fault, form)
 }
 
-// Fills a trial with the least tested faults. The seed picks the file and breaks ties, so once
-// everything is covered, later trials still bring new files and new combinations. Until then, the
-// file is one that gives an untested pair a form that it lacks.
+// Builds a trial around a lead, which is the fault that most needs testing. The seed picks the file
+// and breaks ties, so once everything is covered, later trials still bring new files and new
+// combinations.
 //
 // It avoids every combination of faults in `known_failures`, which would only find the same bug
-// again and hide the others. And it puts no replacement after that pair, or after a fault that no
-// passed run has tested.
-//
-// With `isolate`, an untested pair gets a trial to itself.
+// again and hide the others. With `isolate`, an untested pair gets a trial to itself.
 pub fn Coverage.choose(
   self,
   seed: Int,
@@ -165,56 +162,78 @@ pub fn Coverage.choose(
     }
   }
 
-  var rng = random.new(seed), ranked = all_faults, chosen = List<Fault>()
+  var rng = random.new(seed)
   file = rng.between(100, 999)
+  ranked = @rank(edit rng)
+  lead = @lead_of(ranked, known_failures) else return Trial { file, faults: [] }
+  faults: List<Fault> = if isolate and not @has_reportable_pass(lead) {
+    [lead]
+  } else {
+    @fill(lead, ranked, known_failures)
+  }
+
+  @with_lacking_form(Trial { file, faults }, lead)
+}
+
+// Every fault. Those that the client hasn't passed come first, and then the least tested.
+fn Coverage.rank(self, edit rng: random.Rng) -> List<Fault> {
+  claim every fault in all_faults { result.has(fault) }
+  claim @has_unpassed_first(result)
+
+  var ranked = all_faults
   rng.shuffle(edit ranked)
   ranked.sort_by(fault => (@has_reportable_pass(fault), @steering_count(fault)))
+  ranked
+}
 
-  // The first pair to be chosen is an untested one, if there is any.
-  spec has_untested = any fault in ranked { @is_untested(fault, known_failures) }
-  prove every fault in all_faults { ranked.has(fault) }
-  for at, fault in ranked {
-    invariant every i in 0..at {
-      not @is_untested(ranked[i], known_failures) or chosen.size > 0
-    }
+spec fn Coverage.has_unpassed_first(self, ranked: [Fault]) -> Bool {
+  every at, fault in ranked {
+    @has_reportable_pass(fault)
+      or every earlier in 0..at { not @has_reportable_pass(ranked[earlier]) }
+  }
+}
 
-    invariant if has_untested and chosen.size > 0 {
-      @is_untested(chosen[0], known_failures)
-        and (every other in chosen { not hides(other, chosen[0]) })
-        and if isolate { chosen.size == 1 }
-    }
+// The first fault that isn't a known failure by itself.
+fn Coverage.lead_of(self, ranked: [Fault], known_failures: [List<Fault>]) -> Fault? {
+  proved require every known in known_failures { trials.is_in_order(known) }
+  proved require @has_unpassed_first(ranked)
 
-    prove if has_untested and chosen.is_empty() { not @has_reportable_pass(fault) }
+  claim if any fault in ranked { @is_untested(fault, known_failures) } {
+    result is some(lead) and @is_untested(lead, known_failures)
+  }
+
+  ranked.first_where(fault => not known_failures.any(known => completes(known, [], fault)))
+}
+
+// The lead and as many of the ranked faults as fit, in a trial's order. No replacement comes after
+// a lead that hasn't been passed, or after a fault that no passed run has tested.
+fn Coverage.fill(self, lead: Fault, ranked: [Fault], known_failures: [List<Fault>]) -> List<Fault> {
+  claim result.has(lead)
+  claim @has_reportable_pass(lead) or every other in result { not hides(other, lead) }
+
+  is_lead_passed = @has_reportable_pass(lead)
+  var chosen: List<Fault> = [lead]
+  for fault in ranked {
+    invariant is_lead_passed or every other in chosen { not hides(other, lead) }
+
     if chosen.size == max_faults { break }
-    if chosen.first() is some(lead) and not @has_reportable_pass(lead) {
-      if isolate { break }
-      if hides(fault, lead) { continue }
-    }
-
+    if fault == lead or (hides(fault, lead) and not is_lead_passed) { continue }
     if chosen.any(other => @clash(other, fault)) { continue }
     if not known_failures.any(known => completes(known, chosen, fault)) { chosen.push(fault) }
   }
 
-  faults = all_faults.filter(fault => chosen.has(fault))
-  prove if has_untested { chosen.size > 0 and all_faults.has(chosen[0]) }
-  prove if has_untested { faults.has(chosen[0]) }
-  prove if has_untested {
-    every other in faults { not hides(other, chosen[0]) }
+  all_faults.filter(fault => chosen.has(fault))
+}
+
+// The trial, on a file that gives the lead a form which the client hasn't passed, if there is one.
+fn Coverage.with_lacking_form(self, take trial: Trial, lead: Fault) -> Trial {
+  claim result.faults == trial.faults
+  claim if not @has_reportable_pass(lead) and puts_to_test(trial, lead) {
+    @tests_lacking_form(result, lead)
   }
 
-  prove if has_untested and isolate {
-    every other in faults { other == chosen[0] }
-  }
-
-  drawn = Trial { file, faults }
-  lead = chosen.first() else return drawn
   lacking = forms.forms_of(lead).filter(form => not @has_passed_form(lead, form))
-  if lacking.is_empty() { return drawn }
-
-  trial = moved_to_show(drawn, lead, lacking)
-  prove if has_untested { puts_to_test(trial, lead) }
-  prove if has_untested { @tests_lacking_form(trial, lead) }
-  trial
+  if lacking.is_empty() { trial } else { moved_to_show(trial, lead, lacking) }
 }
 
 // The same faults on the first file, counting on from the trial's own, where `fault` takes one of
