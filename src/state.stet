@@ -16,16 +16,17 @@ type KeyHash = [u8; 32]
 
 fn hash_of(key: Str) -> KeyHash { sha256.sha256(key) }
 
-data Entry { campaign: Campaign, last_used: Moment }
+data SavedCampaign { campaign: Campaign, last_used: Moment }
 
-data EntryIndexes { last_used: store.Index<Moment> }
+data SavedCampaignIndexes { last_used: store.Index<Moment> }
 
-EntryIndexes is store.Indexes<KeyHash, Entry> {
-  fn add_keys(edit self, _id: KeyHash, entry: Entry) { @last_used.add(entry.last_used) }
+SavedCampaignIndexes is store.Indexes<KeyHash, SavedCampaign> {
+  fn add_keys(edit self, _id: KeyHash, saved: SavedCampaign) { @last_used.add(saved.last_used) }
 }
 
 pub type State {
-  campaigns: store.Table<KeyHash, Entry, store.InMemory, EntryIndexes> = store.Table(),
+  campaigns: store.Table<KeyHash, SavedCampaign, store.InMemory, SavedCampaignIndexes> =
+    store.Table(),
 }
 
 pub State is store.Tables
@@ -35,18 +36,18 @@ pub const database = saved_state.Database<State>.new()
 pub State is saved_state.Stored {
   // This runs after every change, and nothing is saved if a rule is broken.
   fn rules(before: State, after: State, edit tx: saved_state.Tx) {
-    results_stand = after.campaigns.all_changes(before.campaigns, (_, old_entry, new_entry) => {
-      earlier = old_entry?.campaign else return true
-      later = new_entry?.campaign else return true
+    results_stand = after.campaigns.all_changes(before.campaigns, (_, old_row, new_row) => {
+      earlier = old_row?.campaign else return true
+      later = new_row?.campaign else return true
       keeps_results(earlier, later)
     })
 
     kept_results = tx.keeps_rule("a verdict or a reproduction never changes", results_stand)
     proved require kept_results
 
-    entries_stand = after.campaigns.all_changes(before.campaigns, (_, old_entry, new_entry) => {
-      earlier = old_entry?.campaign else return true
-      later = new_entry?.campaign else return true
+    entries_stand = after.campaigns.all_changes(before.campaigns, (_, old_row, new_row) => {
+      earlier = old_row?.campaign else return true
+      later = new_row?.campaign else return true
       keeps_list(earlier.rechecks.entries, later.rechecks.entries)
     })
 
@@ -54,9 +55,9 @@ pub State is saved_state.Stored {
     proved require kept_entries
 
     // Removing a campaign would get around the rules above.
-    only_unused_go = after.campaigns.all_changes(before.campaigns, (_, old_entry, new_entry) => {
-      removed = old_entry else return true
-      new_entry is not none or tx.now - removed.last_used >= 720h
+    only_unused_go = after.campaigns.all_changes(before.campaigns, (_, old_row, new_row) => {
+      removed = old_row else return true
+      new_row is not none or tx.now - removed.last_used >= 720h
     })
 
     tx.guard_rule("a campaign is kept until it has gone unused for 30 days", only_unused_go)
@@ -92,10 +93,10 @@ pub fn State.join(edit self, key: Str, now: Moment, list: [Trial] = []) {
       or identical(@campaigns.row(other), (old @campaigns).row(other))
   }
 
-  claim if @entry_for(key) is some(entry) { entry.campaign == Campaign(list) }
+  claim if @saved_under(key) is some(saved) { saved.campaign == Campaign(list) }
 
   // This comes first, so that a new campaign can never take the place of an old one.
-  @campaigns.insert(hash_of(key), Entry { campaign: Campaign(list), last_used: now })
+  @campaigns.insert(hash_of(key), SavedCampaign { campaign: Campaign(list), last_used: now })
   _ = @campaigns.remove_range_by(
     it => it.last_used,
     :before(now - keep_unused_for),
@@ -104,11 +105,11 @@ pub fn State.join(edit self, key: Str, now: Moment, list: [Trial] = []) {
 }
 
 // What a key opens. This doesn't call `hash_of`, so that a slip there can't change the claims too.
-spec fn State.entry_for(self, key: Str) -> Entry? { @campaigns.row(sha256.sha256(key)) }
+spec fn State.saved_under(self, key: Str) -> SavedCampaign? { @campaigns.row(sha256.sha256(key)) }
 
 pub fn State.campaign(self, key: Str) -> Campaign fails Refusal {
-  claim if @entry_for(key) is some(entry) {
-    succeeds and identical(result, entry.campaign)
+  claim if @saved_under(key) is some(saved) {
+    succeeds and identical(result, saved.campaign)
   } else {
     fails :unknown_key
   }
@@ -136,15 +137,15 @@ pub fn State.use_campaign<T: Owned>(
   claim @campaigns.differs_only_at(old @campaigns, sha256.sha256(key))
 
   // A failure would undo the change, so the right key has to succeed for its use to be saved.
-  claim if (old self).entry_for(key) is none {
+  claim if (old self).saved_under(key) is none {
     fails :unknown_key
   } else {
-    succeeds and @entry_for(key)?.last_used == now
+    succeeds and @saved_under(key)?.last_used == now
   }
 
-  var entry = @campaigns.get(hash_of(key)) else fail Refusal.unknown_key
-  attempt: Attempt<T> = (:done(make_edit(edit entry.campaign))) catch refusal { :refused(refusal) }
-  entry.last_used = now
-  @campaigns.put(hash_of(key), entry)
+  var saved = @campaigns.get(hash_of(key)) else fail Refusal.unknown_key
+  attempt: Attempt<T> = (:done(make_edit(edit saved.campaign))) catch refusal { :refused(refusal) }
+  saved.last_used = now
+  @campaigns.put(hash_of(key), saved)
   attempt
 }

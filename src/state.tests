@@ -23,11 +23,14 @@ test "the store's rule refuses to reopen a run, go back to an earlier one or los
 fn broken_rule(earlier: Campaign, later: Campaign?, unused_for: Duration = 0s) -> Text? {
   now = Moment.epoch() + unused_for
   var before = State {}, tx = saved_state.fake_tx("", now)
-  before.campaigns.put(hash_of("key"), Entry { campaign: earlier, last_used: Moment.epoch() })
+  before.campaigns.put(hash_of("key"), SavedCampaign {
+    campaign: earlier,
+    last_used: Moment.epoch(),
+  })
 
   var after = copy before
   if later is some(campaign) {
-    after.campaigns.put(hash_of("key"), Entry { campaign, last_used: now })
+    after.campaigns.put(hash_of("key"), SavedCampaign { campaign, last_used: now })
   } else {
     after.campaigns.remove(hash_of("key"))
   }

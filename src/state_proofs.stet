@@ -13,7 +13,8 @@ pub type Question =
   | act(serial: Size, action: Action)
   | report
 
-type Outcome =
+// What the saved state tells a request.
+type Reaction =
   | listed(List<Trial>)
   | assigned(Assignment)
   | added(Recheck)
@@ -21,8 +22,10 @@ type Outcome =
   | shown(Campaign)
   | refused(Refusal)
 
-fn outcome_of(edit state: State, key: Str, now: Moment, question: Question) -> Outcome {
-  claim if result is :refused(reason) { has_grounds((old state).entry_for(key), question, reason) }
+fn reaction_to(edit state: State, key: Str, now: Moment, question: Question) -> Reaction {
+  claim if result is :refused(reason) {
+    has_grounds((old state).saved_under(key), question, reason)
+  }
 
   {
     match question {
@@ -43,8 +46,8 @@ fn outcome_of(edit state: State, key: Str, now: Moment, question: Question) -> O
 }
 
 // PROTOCOL.md's reasons for refusing a request that has a key.
-spec fn has_grounds(entry: Entry?, question: Question, reason: Refusal) -> Bool {
-  campaign = entry?.campaign else return reason is :unknown_key
+spec fn has_grounds(saved: SavedCampaign?, question: Question, reason: Refusal) -> Bool {
+  campaign = saved?.campaign else return reason is :unknown_key
   match question {
     :follow => reason is :full and campaign.has_too_much_to_hand_on()
     :next => reason is :full and campaign.reproductions.size >= 200
@@ -56,7 +59,7 @@ spec fn has_grounds(entry: Entry?, question: Question, reason: Refusal) -> Bool 
 }
 
 // Adding, changing or removing another key's campaign makes no difference, even to a refusal.
-pub fn other_campaign_changes_no_outcome(
+pub fn other_campaign_changes_no_reaction(
   edit state: State,
   key: Str,
   now: Moment,
@@ -72,13 +75,14 @@ pub fn other_campaign_changes_no_outcome(
   var unchanged = copy state
 
   // allow(lost-edit): both requests have to start from the same campaign
-  before = outcome_of(edit unchanged, key, now, question)
+  before = reaction_to(edit unchanged, key, now, question)
   match other {
-    some((campaign, last_used)) => state.campaigns.put(hidden, Entry { campaign, last_used })
+    some((campaign, last_used)) =>
+      state.campaigns.put(hidden, SavedCampaign { campaign, last_used })
     none => state.campaigns.remove(hidden)
   }
 
-  after = outcome_of(edit state, key, now, question)
+  after = reaction_to(edit state, key, now, question)
   proof_only(identical(before, after))
 }
 
@@ -98,7 +102,7 @@ pub fn answer_is_kept(
     return proof_only(false)
   }
 
-  proof_only(given == :done(answer) and identical(state.entry_for(key)?.campaign, expected))
+  proof_only(given == :done(answer) and identical(state.saved_under(key)?.campaign, expected))
 }
 
 // Whatever its answer, FOLLOW leaves the old campaign as it was, and the list is that campaign's.
@@ -112,7 +116,7 @@ pub fn following_changes_nothing(edit state: State, key: Str, now: Moment) -> Pr
     return proof_only(false)
   }
 
-  proof_only(given == expected and identical(state.entry_for(key)?.campaign, earlier))
+  proof_only(given == expected and identical(state.saved_under(key)?.campaign, earlier))
 }
 
 // The entry that RECHECK answers with is in the list that's saved.
