@@ -6,6 +6,7 @@ import server/listener
 import server/rate
 import server/rules
 import server/saved_state
+import ./allowance
 import ./campaigns { Assignment, Campaign, Refusal }
 import ./downloads { Reply }
 import ./frames
@@ -13,12 +14,8 @@ import ./protocol { Request }
 import ./reports
 import ./state { Attempt, State, database }
 import ./trials { Trial }
-import ./unsaved
 
 const max_line_size = 256
-
-// Anyone may join, so this keeps one address from filling the store.
-const joins = rate.Rate { name: "joins", n: 1000, per: 24h, burst: 200 }
 
 pub const options: listener.Options = listener.Options {
   memory_per_connection: 256 << 10,  // A few copies of the largest piece.
@@ -130,7 +127,7 @@ fn respond(request: Request, source: u64) -> Response {
   // This refuses nothing on its own account but a new campaign that's over the limit. Each edit
   // below says when it may refuse, and state_proofs.stet does the same for the saved state.
   claim if fails error.Error(_) {
-    saved_state.Database.change failed or unsaved.wait_for_room returned false
+    saved_state.Database.change failed or allowance.wait_for_room returned false
   }
 
   claim if fails Refusal(reason) {
@@ -231,19 +228,11 @@ fn respond(request: Request, source: u64) -> Response {
 }
 
 fn start_campaign(list: [Trial], source: u64) -> Response {
-  if not unsaved.wait_for_room(source, () => rate.remaining(joins, "{source}").n > 0) {
-    fail error.new(503, code: "canceled")
-  }
-
   key = codec.hex(Random.bytes(16))
-  receipt = rate.try_charge(joins, "{source}", 1) else fail Refusal.too_many
-  _pending = unsaved.Pending(source)
-  database.change(rules.no_caller(), (state, tx) => state.join(key, tx.now, list)) catch e {
-    rate.refund(joins, take receipt)
-    fail e
-  }
+  allowance.spend(source, () => {
+    database.change(rules.no_caller(), (state, tx) => state.join(key, tx.now, list))
+  })
 
-  rate.commit(take receipt)
   :lines("KEY {key}")
 }
 
