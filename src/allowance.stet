@@ -7,8 +7,8 @@ import ./campaigns { Refusal }
 const joins = rate.Rate { name: "joins", n: 1000, per: 24h, burst: 200 }
 
 // Charges one campaign to the address that `source` stands for, and then calls `save`. The charge
-// is given back if that fails.
-pub fn spend(source: u64, save: fn() fails error.Error) {
+// is given back if that fails. It's inline so that a proof about its caller can see into `save`.
+pub inline fn spend(source: u64, save: fn() fails error.Error) {
   // A wait is canceled by a shutdown, say. This fails as the store does when it can't save, so the
   // client gets ERR busy. Every error.Error has an HTTP status, but this one goes only to the log.
   if not wait_for_room(source) { fail error.new(503, code: "canceled") }

@@ -1,17 +1,19 @@
 // Handles one connection. Nothing is sent until the change behind it is safely on disk.
+part talk_proofs
+
 import codec
 import error
 import net
 import server/listener
-import server/rate
 import server/rules
 import server/saved_state
 import ./allowance
-import ./campaigns { Assignment, Campaign, Refusal }
+import ./campaigns { Campaign, Refusal }
 import ./downloads { Reply }
 import ./frames
-import ./protocol { Request }
+import ./protocol { Request, Ticket }
 import ./reports
+import ./runs { Action }
 import ./state { Attempt, State, database }
 import ./trials { Trial }
 
@@ -69,160 +71,15 @@ pub fn handle_connection(edit connection: listener.Connection) {
 
 type Response = lines(Text) | download(Reply)
 
-// `source` stands for the client's address.
+// `source` stands for the client's address. The claims about this are in talk_proofs.stet.
 fn respond(request: Request, source: u64) -> Response {
-  // Nothing is judged but what the client sent.
-  claim before Campaign.answer(_, serial, action) {
-    request is :act(ticket, sent) and serial == ticket.serial and action == sent
-  }
-
-  claim before Campaign.replay(_, trial) {
-    request is :replay(_, number) and trials.from_number(number) == trial
-  }
-
-  claim before Campaign.recheck(_, trial) {
-    request is :recheck(_, number) and trials.from_number(number) == trial
-  }
-
-  // A request opens no campaign but that of its own key, and a new key is all random.
-  claim before State.use_campaign(_, key, _, _) { has_key(request, key) }
-  claim before State.campaign(_, key) { has_key(request, key) }
-  claim before State.join(_, key, _, _) {
-    any Random.bytes(size) returned bytes { size == 16 and key == codec.hex(bytes) }
-  }
-
-  // A campaign starts with the list that the old one gave, or with none after JOIN.
-  claim before State.join(_, _, _, list) {
-    if request is :follow(_) {
-      any Campaign.list_to_follow(_) returned given { list == given }
-    } else {
-      request is :join and list.is_empty()
-    }
-  }
-
-  // Only JOIN and FOLLOW are limited, and each address has its own allowance.
-  claim before rate.try_charge(_, name, _) { request is :join | :follow(_) and name == "{source}" }
-  claim before State.join(_, _, _, _) { rate.try_charge returned some(_) }
-  claim before rate.try_charge(_, _, _) { request is :join or change returned _ }
-
-  // The allowance stays spent only if the client gets a key.
-  claim if fails { not rate.try_charge returned some(_) or rate.refund called }
-  claim if succeeds { rate.refund never called }
-
-  // No request is refused before its campaign has had the chance to count it as use.
-  claim if request is :follow(_) | :next(_) | :replay(_, _) | :recheck(_, _) | :act(_, _) {
-    change called
-  }
-
-  // The client is told what the judge answered.
-  claim if succeeds and request is :act(_, _) {
-    any Campaign.answer(_, _, _) returned answer {
-      match answer {
-        :reply(reply) => result == :download(reply)
-        :verdict(verdict) => result == :lines(protocol.verdict_line(verdict))
-      }
-    }
-  }
-
-  // This refuses nothing on its own account but a new campaign that's over the limit. Each edit
-  // below says when it may refuse, and state_proofs.stet does the same for the saved state.
-  claim if fails error.Error(_) {
-    saved_state.Database.change failed or allowance.wait_for_room returned false
-  }
-
-  claim if fails Refusal(reason) {
-    match request {
-      :join => reason is :too_many and rate.try_charge returned none
-      :follow(_) => (reason is :too_many and rate.try_charge returned none)
-        or any change(_, _) failed Refusal(it) { it == reason }
-      :report(_) => reason is :unknown_key and State.campaign failed
-      else => any change(_, _) failed Refusal(it) { it == reason }
-    }
-  }
-
-  // Nor is a refusal passed off as a reply.
-  claim if succeeds and request is :next(key) | :replay(key, _) {
-    any change<Assignment>(_, _) returned given {
-      result == :lines(protocol.trial_line(key, given))
-    }
-  }
-
-  claim if succeeds and request is :recheck(_, _) {
-    any Campaign.recheck(_, _) returned entry { result == :lines(reports.recheck_line(entry)) }
-  }
-
-  claim if succeeds and request is :report(_) {
-    any State.campaign(_, _) returned campaign { result == :lines(reports.report(campaign)) }
-  }
-
-  claim if succeeds and request is :join | :follow(_) {
-    result is :lines(text) and text.starts_with("KEY ")
-  }
-
   match request {
     :join => start_campaign([], source)
-    :follow(key) => {
-      // This comes before the limit. So it counts as use of the old campaign whatever the answer,
-      // and an unknown key spends nothing.
-      list = change(key, campaign => {
-        claim identical(campaign, old campaign)
-        claim if fails { fails :full and campaign.has_too_much_to_hand_on() }
-
-        campaign.list_to_follow()
-      })
-
-      start_campaign(list, source)
-    }
-    :next(key) => {
-      assignment = change(key, campaign => {
-        claim if fails { fails :full and (old campaign).reproductions.size >= 200 }
-
-        campaign.next()
-      })
-
-      :lines(protocol.trial_line(key, assignment))
-    }
-    :replay(key, number) => {
-      assignment = change(key, campaign => {
-        claim if fails { fails :unknown_trial and trials.from_number(number) is none }
-
-        campaign.replay(trials.from_number(number) else fail Refusal.unknown_trial)
-      })
-
-      :lines(protocol.trial_line(key, assignment))
-    }
-    :recheck(key, number) => {
-      entry = change(key, campaign => {
-        claim if fails {
-          if trials.from_number(number) is some(trial) {
-            fails :full and (old campaign).has_no_room_for(trial)
-          } else {
-            fails :unknown_trial
-          }
-        }
-
-        claim if fails { identical(campaign, old campaign) }
-
-        campaign.recheck(trials.from_number(number) else fail Refusal.unknown_trial)
-      })
-
-      :lines(reports.recheck_line(entry))
-    }
-    :act(ticket, action) => {
-      answer = change(ticket.key, campaign => {
-        claim if fails {
-          fails :expired_ticket
-            and (ticket.serial != (old campaign).serial or (old campaign).run is none)
-        }
-
-        campaign.answer(ticket.serial, action)
-      })
-
-      match answer {
-        :reply(reply) => :download(reply)
-        :verdict(verdict) => :lines(protocol.verdict_line(verdict))
-      }
-    }
+    :follow(key) => follow(key, source)
+    :next(key) => next(key)
+    :replay(key, number) => replay(key, number)
+    :recheck(key, number) => recheck(key, number)
+    :act(ticket, action) => act(ticket, action)
     :report(key) => :lines(reports.report(database.state().campaign(key)))
   }
 }
@@ -236,12 +93,70 @@ fn start_campaign(list: [Trial], source: u64) -> Response {
   :lines("KEY {key}")
 }
 
-spec fn has_key(request: Request, key: Str) -> Bool {
-  match request {
-    :join => false
-    :follow(given) | :next(given) | :replay(given, _) | :recheck(given, _) | :report(given) =>
-      given == key
-    :act(ticket, _) => ticket.key == key
+fn follow(key: Str, source: u64) -> Response {
+  // This comes before the limit. So it counts as use of the old campaign whatever the answer, and
+  // an unknown key spends nothing.
+  list = change(key, campaign => {
+    claim identical(campaign, old campaign)
+    claim if fails { fails :full and campaign.has_too_much_to_hand_on() }
+
+    campaign.list_to_follow()
+  })
+
+  start_campaign(list, source)
+}
+
+fn next(key: Str) -> Response {
+  assignment = change(key, campaign => {
+    claim if fails { fails :full and (old campaign).reproductions.size >= 200 }
+
+    campaign.next()
+  })
+
+  :lines(protocol.trial_line(key, assignment))
+}
+
+fn replay(key: Str, number: Size) -> Response {
+  assignment = change(key, campaign => {
+    claim if fails { fails :unknown_trial and trials.from_number(number) is none }
+
+    campaign.replay(trials.from_number(number) else fail Refusal.unknown_trial)
+  })
+
+  :lines(protocol.trial_line(key, assignment))
+}
+
+fn recheck(key: Str, number: Size) -> Response {
+  entry = change(key, campaign => {
+    claim if fails {
+      if trials.from_number(number) is some(trial) {
+        fails :full and (old campaign).has_no_room_for(trial)
+      } else {
+        fails :unknown_trial
+      }
+    }
+
+    claim if fails { identical(campaign, old campaign) }
+
+    campaign.recheck(trials.from_number(number) else fail Refusal.unknown_trial)
+  })
+
+  :lines(reports.recheck_line(entry))
+}
+
+fn act(ticket: Ticket, action: Action) -> Response {
+  answer = change(ticket.key, campaign => {
+    claim if fails {
+      fails :expired_ticket
+        and (ticket.serial != (old campaign).serial or (old campaign).run is none)
+    }
+
+    campaign.answer(ticket.serial, action)
+  })
+
+  match answer {
+    :reply(reply) => :download(reply)
+    :verdict(verdict) => :lines(protocol.verdict_line(verdict))
   }
 }
 
