@@ -38,7 +38,6 @@ PROTOCOL.md has the rules for requests, verdicts, rechecks, reports and quotas. 
 **Campaigns**
 - A `JOIN` or `FOLLOW` that finds its address's limit taken by campaigns that are still being saved waits to see whether they are.
 - A `blocked` campaign still takes numbers and gives its untested entries, and can be followed.
-- A campaign with more than 200 trials to hand on can't be followed. Its partner can `JOIN`, and add the numbers that matter.
 
 **Campaigns that an earlier build saved**
 - A form that was saved as passed stays passed, even if that pass came among other faults.

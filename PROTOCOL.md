@@ -146,13 +146,18 @@ Any request may get `ERR word`, which never counts against the client.
 | `unknown_trial` | No trial has this number. |
 | `expired_ticket` | The ticket isn't for the campaign's latest run. |
 
+If a connection's first line looks like HTTP, such as `GET / HTTP/1.1`, the server closes it with no reply. That keeps a web page from sending requests through a browser. The same line later on gets `ERR syntax`.
+
 The server also closes a connection that's been silent for a minute.
 
 ## Limits
 
 - **`covered` promises no size of file.** A campaign may be covered without meeting a large one. To be sure of the largest, add 609 by `RECHECK`.
 - **No piece follows a damaged or repeated one in a reply.** So a client that mishandles such a piece isn't caught.
+- **`covered` promises only the 28 forms.** A cut just after a PIECE line may never come, and a replacement that changes the file's size may make it larger and never smaller, or the other way round.
 - **A client that reads very slowly, or pauses for a minute, may be reset,** even in a trial with no faults. That isn't a verdict, so connect again and resume.
+- **A campaign with more than 200 trials to hand on can't be followed.** At 200 reproductions, one added number is enough, until it's passed. If it becomes a reproduction too, `JOIN` and add the numbers that matter.
+- **A restart of the server renews every address's allowance** of 200 campaigns, even one that had just been refused.
 
 ## Trial numbers
 
