@@ -33,7 +33,7 @@ PROTOCOL.md has the rules for requests, verdicts, rechecks, reports and quotas. 
 - During a search, a failure for any reason counts, even if the first failure had another.
 - A search whose faults already have a reproduction still ends with a second run, but failing that adds no line to the report.
 - A search gets an UNCONFIRMED line for each smallest failure that's then passed. Passing the first trial straight after one of those adds no second line.
-- `FOLLOW` hands on just one trial from a search, even if that later turns out to be a stray.
+- `FOLLOW` hands on just one trial from a search, even if that later turns out to be a stray, which the client passes when it's run again.
 
 **Campaigns**
 - A `JOIN` or `FOLLOW` that finds its address's limit taken by campaigns that are still being saved waits to see whether they are.
